@@ -1,0 +1,44 @@
+import ./point { Point }
+
+// Any two stars look like any other two, so it takes three to make a shape.
+pub const min_stars = 3
+
+// A line of the stick figure, by the positions of its ends in the pattern's stars.
+pub data Line { from: Size, to: Size }
+
+// A constellation to look for. Its anchors, `head` and `tail`, are the positions of the two stars
+// that are farthest apart, and its size is the distance between them.
+pub type Pattern {
+  pub readonly name: Text,
+  pub readonly stars: List<Point>,
+  pub readonly lines: List<Line>,
+  pub readonly head: Size,
+  pub readonly tail: Size,
+} where head < stars.size, tail < stars.size
+
+// Returns none if there are too few stars, or two of them are in the same place.
+pub fn Pattern.new(name: Str, stars: [Point], lines: [Line]) -> Pattern? {
+  require lines.all(line => line.from < stars.size and line.to < stars.size)
+
+  if stars.size < min_stars or Set.of(stars).size < stars.size { return none }
+  (head, tail) = farthest_pair(stars)
+  Pattern { name, stars, lines, head, tail }
+}
+
+fn farthest_pair(stars: [Point]) -> (Size, Size) {
+  var head: Size = 0, tail: Size = 0, longest = 0
+  for i, first in stars {
+    for j, second in stars {
+      length = first.squared_distance(second)
+      if length > longest {
+        head = i
+        tail = j
+        longest = length
+      }
+    }
+  }
+
+  (head, tail)
+}
+
+pub fn Pattern.squared_size(self) -> Int { @stars[@tail].squared_distance(@stars[@head]) }

@@ -1,0 +1,80 @@
+// Reads supplied patterns. Each line has a name and a drawing:
+//
+//     Northern Cross: 0,6 0,3 0,-5 / -4,2 0,3 4,4
+//
+// The pen goes from star to star, and lifts at a slash. A star that's named again is the same star.
+import vectors { Vec2, vec2 }
+import ./pattern { Line, Pattern, min_stars }
+import ./point { Point }
+
+// A drawing may use any unit. It's scaled to this many across, and rounded to whole numbers.
+const resolution = 10_000.0
+
+pub table Problem | message: Str {
+  no_name         | "expected a name, a colon and some stars, as in Kite: 0,0 2,3 0,4 -1,3"
+  repeated_name   | "an earlier pattern has the same name"
+  bad_star        | "each star has to be two numbers with only a comma between them, as in 2,-3.5"
+  too_few_stars   | "a pattern needs at least three different stars"
+  too_close       | "two stars are too close together to tell apart"
+  too_wide        | "the stars are too far apart to measure"
+}
+
+pub data BadLine { number: Int, problem: Problem }
+
+pub fn parse(text: Str) -> List<Pattern> {
+  var patterns = List<Pattern>()
+  for index, line in text.trim_prefix("\u{feff}").lines() {
+    if line.is_blank() or line.trim().starts_with("#") { continue }
+
+    number = index + 1
+    pattern = parse_pattern(line) catch problem { fail BadLine { number, problem } }
+    if patterns.any(earlier => earlier.name == pattern.name) {
+      fail BadLine { number, problem: :repeated_name }
+    }
+
+    patterns.push(pattern)
+  }
+
+  patterns
+}
+
+fn parse_pattern(text: Str) -> Pattern {
+  (name, some(drawing)) = text.cut_last(':') else fail Problem.no_name
+  if name.is_blank() { fail Problem.no_name }
+
+  var stars = List<Vec2<F64>>(), lines = List<Line>()
+  for stroke in drawing.split('/') {
+    var pen: Size? = none
+    for word in stroke.words() {
+      star = parse_star(word) else fail Problem.bad_star
+      to = stars.find(star) else stars.size
+      if to == stars.size { stars.push(star) }
+      if pen is some(from) and from != to { lines.push(Line { from, to }) }
+      pen = to
+    }
+  }
+
+  if stars.size < min_stars { fail Problem.too_few_stars }
+  Pattern(name.trim(), to_whole_numbers(stars), lines) else fail Problem.too_close
+}
+
+fn parse_star(word: Str) -> Vec2<F64>? {
+  (x, some(y)) = word.cut(',') else return none
+  star = vec2(try x.to_float(), try y.to_float())
+  if star.x.is_finite() and star.y.is_finite() { star } else { none }
+}
+
+// The stars have to be in at least two different places.
+fn to_whole_numbers(stars: [Vec2<F64>]) -> List<Point> {
+  var low = stars[0], high = stars[0]
+  for star in stars {
+    low = vec2(min(low.x, star.x), min(low.y, star.y))
+    high = vec2(max(high.x, star.x), max(high.y, star.y))
+  }
+
+  extent = max(high.x - low.x, high.y - low.y)
+  if not extent.is_finite() { fail Problem.too_wide }
+  stars.map(star => {
+    Point.rounded((star.x - low.x) / extent * resolution, (star.y - low.y) / extent * resolution)
+  })
+}
