@@ -41,4 +41,7 @@ fn farthest_pair(stars: [Point]) -> (Size, Size) {
   (head, tail)
 }
 
+// The step from the head to the tail.
+pub fn Pattern.span(self) -> Point { @stars[@tail].minus(@stars[@head]) }
+
 pub fn Pattern.squared_size(self) -> Int { @stars[@tail].squared_distance(@stars[@head]) }

@@ -1,9 +1,8 @@
 // Points have whole coordinates, so the stars that are checked are exactly those that are drawn.
 // As on graph paper, y grows upward.
+import ./exact { between, vector }
 
 pub data Point { x: Int, y: Int }
-
-pub const origin = Point { x: 0, y: 0 }
 
 pub fn Point.new(x: Int, y: Int) -> Point { Point { x, y } }
 
@@ -15,9 +14,63 @@ pub fn Point.rounded(x: F64, y: F64) -> Point {
   }
 }
 
+pub fn Point.plus(self, other: Point) -> Point {
+  claim vector(result) == vector(self).plus(vector(other))
+
+  Point(@x + other.x, @y + other.y)
+}
+
+pub fn Point.minus(self, other: Point) -> Point {
+  claim vector(result) == vector(self).minus(vector(other))
+
+  Point(@x - other.x, @y - other.y)
+}
+
+pub fn Point.scaled(self, factor: Int) -> Point {
+  claim vector(result) == vector(self).scaled(factor)
+
+  Point(@x * factor, @y * factor)
+}
+
+// Rounds to the nearest point.
+pub fn Point.divided(self, divisor: Int) -> Point {
+  require divisor > 0
+
+  Point((2 * @x + divisor).floor_div(2 * divisor), (2 * @y + divisor).floor_div(2 * divisor))
+}
+
+// Multiplies as complex numbers, which turns by `other`'s angle and scales by its length.
+pub fn Point.times(self, other: Point) -> Point {
+  claim vector(result) == vector(self).times(vector(other))
+
+  Point(@x * other.x - @y * other.y, @x * other.y + @y * other.x)
+}
+
+pub fn Point.squared_length(self) -> Int {
+  claim result == vector(self).squared_length()
+
+  @x * @x + @y * @y
+}
+
 pub fn Point.squared_distance(self, other: Point) -> Int {
-  (@x - other.x) * (@x - other.x) + (@y - other.y) * (@y - other.y)
+  claim result == between(other, self).squared_length()
+
+  @minus(other).squared_length()
+}
+
+pub fn Point.is_within(self, other: Point, distance: Size) -> Bool {
+  claim result == between(other, self).is_at_most(distance)
+
+  @squared_distance(other) <= distance * distance
+}
+
+pub fn Point.has_length_in(self, shortest: Size, longest: Size) -> Bool {
+  claim result == (vector(self).is_at_least(shortest) and vector(self).is_at_most(longest))
+
+  shortest * shortest <= @squared_length() <= longest * longest
 }
 
 expect Point.rounded(1.6, -1.6) == Point(2, -2)
+expect Point(16, -16).divided(10) == Point(2, -2)
+expect Point(3, 1).times(Point(0, 2)) == Point(-2, 6)
 expect Point(1, 2).squared_distance(Point(-2, 6)) == 25

@@ -1,0 +1,15 @@
+// Patterns and settings that several modules' tests share.
+import ./pattern { Pattern }
+import ./point { Point }
+import ./pose { Matching }
+
+pub const usual_matching = Matching { min_size: 160, max_size: 320, tolerance: 4 }
+
+pub fn points(pairs: [(Int, Int)]) -> List<Point> { pairs.map(((x, y)) => Point(x, y)) }
+
+pub fn shape(name: Str, pairs: [(Int, Int)]) -> Pattern {
+  Pattern(name, points(pairs), []) else panic("a sample has to be a valid pattern")
+}
+
+// Its size is 200, and its first two stars are its anchors.
+pub fn kite() -> Pattern { shape("Kite", [(0, 0), (200, 0), (140, 70), (120, -50)]) }
