@@ -46,6 +46,9 @@ pub fn Point.times(self, other: Point) -> Point {
   Point(@x * other.x - @y * other.y, @x * other.y + @y * other.x)
 }
 
+// The complex conjugate. Multiplying by it turns back by this point's angle.
+pub fn Point.mirrored(self) -> Point { Point(@x, -@y) }
+
 pub fn Point.squared_length(self) -> Int {
   claim result == vector(self).squared_length()
 
