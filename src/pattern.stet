@@ -1,3 +1,4 @@
+import ./exact { between }
 import ./point { Point }
 
 // Any two stars look like any other two, so it takes three to make a shape.
@@ -15,6 +16,15 @@ pub type Pattern {
   pub readonly head: Size,
   pub readonly tail: Size,
 } where head < stars.size, tail < stars.size
+  claim is_farthest_pair(@stars, @head, @tail)
+
+pub spec fn is_farthest_pair(stars: [Point], head: Int, tail: Int) -> Bool {
+  0 <= head < stars.size and 0 <= tail < stars.size and every a in stars {
+    every b in stars {
+      between(a, b).squared_length() <= between(stars[head], stars[tail]).squared_length()
+    }
+  }
+}
 
 // Returns none if there are too few stars, or two of them are in the same place.
 pub fn Pattern.new(name: Str, stars: [Point], lines: [Line]) -> Pattern? {
@@ -26,10 +36,27 @@ pub fn Pattern.new(name: Str, stars: [Point], lines: [Line]) -> Pattern? {
 }
 
 fn farthest_pair(stars: [Point]) -> (Size, Size) {
+  require not stars.is_empty()
+  claim is_farthest_pair(stars, result.0, result.1)
+
   var head: Size = 0, tail: Size = 0, longest = 0
   for i, first in stars {
+    invariant head < stars.size and tail < stars.size
+    invariant longest == between(stars[head], stars[tail]).squared_length()
+    invariant every a in stars[..i] {
+      every b in stars { between(a, b).squared_length() <= longest }
+    }
+
     for j, second in stars {
-      length = first.squared_distance(second)
+      invariant head < stars.size and tail < stars.size
+      invariant longest == between(stars[head], stars[tail]).squared_length()
+      invariant every a in stars[..i] {
+        every b in stars { between(a, b).squared_length() <= longest }
+      }
+
+      invariant every b in stars[..j] { between(first, b).squared_length() <= longest }
+
+      length = second.squared_distance(first)
       if length > longest {
         head = i
         tail = j

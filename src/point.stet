@@ -1,6 +1,6 @@
 // Points have whole coordinates, so the stars that are checked are exactly those that are drawn.
 // As on graph paper, y grows upward.
-import ./exact { between, vector }
+import ./exact { between, halves_are_at_most, vector }
 
 pub data Point { x: Int, y: Int }
 
@@ -35,8 +35,18 @@ pub fn Point.scaled(self, factor: Int) -> Point {
 // Rounds to the nearest point.
 pub fn Point.divided(self, divisor: Int) -> Point {
   require divisor > 0
+  claim vector(self).minus(vector(result).scaled(divisor)).is_at_most(divisor)
 
-  Point((2 * @x + divisor).floor_div(2 * divisor), (2 * @y + divisor).floor_div(2 * divisor))
+  rounded = Point(nearest_quotient(@x, divisor), nearest_quotient(@y, divisor))
+  proof halves_are_at_most(vector(self).minus(vector(rounded).scaled(divisor)), divisor)
+  rounded
+}
+
+fn nearest_quotient(number: Int, divisor: Int) -> Int {
+  require divisor > 0
+  claim -divisor <= 2 * (number - result * divisor) <= divisor
+
+  (2 * number + divisor).floor_div(2 * divisor)
 }
 
 // Multiplies as complex numbers, which turns by `other`'s angle and scales by its length.
@@ -47,7 +57,11 @@ pub fn Point.times(self, other: Point) -> Point {
 }
 
 // The complex conjugate. Multiplying by it turns back by this point's angle.
-pub fn Point.mirrored(self) -> Point { Point(@x, -@y) }
+pub fn Point.mirrored(self) -> Point {
+  claim vector(result) == vector(self).mirrored()
+
+  Point(@x, -@y)
+}
 
 pub fn Point.squared_length(self) -> Int {
   claim result == vector(self).squared_length()
