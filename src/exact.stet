@@ -54,6 +54,14 @@ pub proof fn sum_is_at_most(a: Vector, a_length: Int, b: Vector, b_length: Int) 
   prove a.plus(b).squared_length() == a.squared_length() + 2 * dot + b.squared_length()
 }
 
+pub proof fn difference_is_at_most(a: Vector, a_length: Int, b: Vector, b_length: Int) {
+  require a.is_at_most(a_length), b.is_at_most(b_length)
+  claim a.minus(b).is_at_most(a_length + b_length)
+
+  sum_is_at_most(a, a_length, b.scaled(-1), b_length)
+  prove a.minus(b) == a.plus(b.scaled(-1))
+}
+
 pub proof fn lengths_multiply(a: Vector, b: Vector) {
   claim a.times(b).squared_length() == a.squared_length() * b.squared_length()
 }

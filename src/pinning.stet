@@ -1,0 +1,204 @@
+// Why the search misses nothing: how far off a pattern can be once it's pinned to a copy's anchors.
+import ./exact {
+  Vector, between, difference_is_at_most, lengths_multiply, scaling_keeps_bounds, sum_is_at_most,
+  vector,
+}
+import ./point { Point }
+import ./pose { Pose, error, lands_within }
+
+// The step between two stars is the pattern's step, turned and scaled, but for their errors.
+proof fn step_is_turned(pose: Pose, own_from: Point, own_to: Point, from: Point, to: Point) {
+  claim between(from, to).scaled(pose.divisor)
+    == between(own_from, own_to)
+      .times(vector(pose.turn))
+      .plus(error(pose, own_from, from).minus(error(pose, own_to, to)))
+}
+
+// A copy's anchors are as far apart as its pose says, give or take two tolerances.
+pub proof fn size_is_close(
+  pose: Pose,
+  own_head: Point,
+  own_tail: Point,
+  head: Point,
+  tail: Point,
+  tolerance: Int,
+  size: Int,
+) {
+  require lands_within(pose, own_head, head, tolerance),
+    lands_within(pose, own_tail, tail, tolerance)
+
+  spec span = between(own_head, own_tail).times(vector(pose.turn))
+  claim if span.is_at_most(size * pose.divisor) {
+    between(head, tail).is_at_most(size + 2 * tolerance)
+  }
+
+  claim if span.is_at_least(size * pose.divisor) {
+    between(head, tail).is_at_least(size - 2 * tolerance)
+  }
+
+  most = tolerance * pose.divisor
+  head_error = error(pose, own_head, head)
+  tail_error = error(pose, own_tail, tail)
+  seen = between(head, tail).scaled(pose.divisor)
+  difference_is_at_most(head_error, most, tail_error, most)
+  difference_is_at_most(tail_error, most, head_error, most)
+
+  if span.is_at_most(size * pose.divisor) {
+    prove seen == span.plus(head_error.minus(tail_error))
+    sum_is_at_most(span, size * pose.divisor, head_error.minus(tail_error), 2 * most)
+    prove size * pose.divisor + 2 * most == (size + 2 * tolerance) * pose.divisor
+    scaling_keeps_bounds(between(head, tail), size + 2 * tolerance, pose.divisor)
+  }
+
+  shortest = size - 2 * tolerance
+  if not between(head, tail).is_at_least(shortest) {
+    prove span == seen.plus(tail_error.minus(head_error))
+    scaling_keeps_bounds(between(head, tail), shortest, pose.divisor)
+    sum_is_at_most(seen, shortest * pose.divisor, tail_error.minus(head_error), 2 * most)
+    prove shortest * pose.divisor + 2 * most == size * pose.divisor
+  }
+}
+
+// Two anchors and one more star, either in a pattern or in the sky.
+pub spec data Triangle { head: Point, tail: Point, star: Point }
+
+pub spec fn Triangle.span(self) -> Vector { between(@head, @tail) }
+
+// The step from the head to the star if the anchors are pinned to the ends of `span`, times the
+// triangle's squared size.
+pub spec fn Triangle.pinned_offset(self, span: Vector) -> Vector {
+  between(@head, @star).times(span).times(@span().mirrored())
+}
+
+// Pinning the anchors to `head` and `tail` puts the star within one unit of `spot`.
+pub spec fn Triangle.is_pinned_near(self, head: Point, tail: Point, spot: Point) -> Bool {
+  size = @span().squared_length()
+  size > 0
+    and @pinned_offset(between(head, tail)).minus(between(head, spot).scaled(size)).is_at_most(size)
+}
+
+// The anchors are the longest side, and the pose takes each corner close to the one that's seen.
+pub spec fn is_copy_of(pose: Pose, own: Triangle, seen: Triangle, tolerance: Int) -> Bool {
+  between(own.tail, own.star).squared_length() <= own.span().squared_length()
+    and between(own.star, own.head).squared_length() <= own.span().squared_length()
+    and lands_within(pose, own.head, seen.head, tolerance)
+    and lands_within(pose, own.tail, seen.tail, tolerance)
+    and lands_within(pose, own.star, seen.star, tolerance)
+}
+
+// From the star that's seen to where pinning puts it, times the pattern's squared size.
+spec fn pinning_error(own: Triangle, seen: Triangle) -> Vector {
+  mismatch(own.span(), between(own.head, own.star), seen.span(), between(seen.head, seen.star))
+}
+
+spec fn mismatch(span: Vector, offset: Vector, seen_span: Vector, seen_offset: Vector) -> Vector {
+  offset.times(seen_span).times(span.mirrored()).minus(seen_offset.scaled(span.squared_length()))
+}
+
+// An error's share in the pinning error. It's weighted by the triangle's opposite side.
+spec fn share(off: Vector, side: Vector, span: Vector) -> Vector {
+  off.times(side).times(span.mirrored())
+}
+
+proof fn mismatch_scales(
+  span: Vector,
+  offset: Vector,
+  seen_span: Vector,
+  seen_offset: Vector,
+  factor: Int,
+) {
+  claim mismatch(span, offset, seen_span, seen_offset).scaled(factor)
+    == mismatch(span, offset, seen_span.scaled(factor), seen_offset.scaled(factor))
+}
+
+proof fn turn_cancels(
+  span: Vector,
+  offset: Vector,
+  turn: Vector,
+  head_error: Vector,
+  tail_error: Vector,
+  star_error: Vector,
+) {
+  spec seen_span = span.times(turn).plus(head_error.minus(tail_error))
+  spec seen_offset = offset.times(turn).plus(head_error.minus(star_error))
+  claim mismatch(span, offset, seen_span, seen_offset)
+    == share(star_error, span, span)
+      .plus(share(head_error, offset.minus(span), span))
+      .plus(share(tail_error, offset.scaled(-1), span))
+}
+
+proof fn pinning_error_is_three_shares(pose: Pose, own: Triangle, seen: Triangle) {
+  claim pinning_error(own, seen).scaled(pose.divisor)
+    == share(error(pose, own.star, seen.star), own.span(), own.span())
+      .plus(share(error(pose, own.head, seen.head), between(own.tail, own.star), own.span()))
+      .plus(share(error(pose, own.tail, seen.tail), between(own.star, own.head), own.span()))
+
+  span = own.span()
+  offset = between(own.head, own.star)
+  seen_offset = between(seen.head, seen.star)
+  step_is_turned(pose, own.head, own.tail, seen.head, seen.tail)
+  step_is_turned(pose, own.head, own.star, seen.head, seen.star)
+  mismatch_scales(span, offset, seen.span(), seen_offset, pose.divisor)
+  turn_cancels(
+    span,
+    offset,
+    vector(pose.turn),
+    error(pose, own.head, seen.head),
+    error(pose, own.tail, seen.tail),
+    error(pose, own.star, seen.star),
+  )
+  prove between(own.tail, own.star) == offset.minus(span)
+  prove between(own.star, own.head) == offset.scaled(-1)
+}
+
+// This is why the anchors have to be the farthest pair: no side is longer, so no error is
+// magnified.
+proof fn share_is_at_most(off: Vector, most: Int, side: Vector, span: Vector) {
+  require off.is_at_most(most), side.squared_length() <= span.squared_length()
+  claim share(off, side, span).is_at_most(most * span.squared_length())
+
+  size = span.squared_length()
+  lengths_multiply(off, side)
+  lengths_multiply(off.times(side), span.mirrored())
+  prove span.mirrored().squared_length() == size
+  product_grows(off.squared_length(), side.squared_length(), most * most, size)
+  mul_monotonic(off.times(side).squared_length(), most * most * size, size)
+}
+
+proof fn pinning_error_is_small(pose: Pose, own: Triangle, seen: Triangle, tolerance: Int) {
+  require is_copy_of(pose, own, seen, tolerance)
+  claim pinning_error(own, seen).is_at_most(3 * tolerance * own.span().squared_length())
+
+  most = tolerance * pose.divisor
+  size = own.span().squared_length()
+  star_error = error(pose, own.star, seen.star)
+  head_error = error(pose, own.head, seen.head)
+  tail_error = error(pose, own.tail, seen.tail)
+  share_is_at_most(star_error, most, own.span(), own.span())
+  share_is_at_most(head_error, most, between(own.tail, own.star), own.span())
+  share_is_at_most(tail_error, most, between(own.star, own.head), own.span())
+
+  of_star = share(star_error, own.span(), own.span())
+  of_head = share(head_error, between(own.tail, own.star), own.span())
+  of_tail = share(tail_error, between(own.star, own.head), own.span())
+  sum_is_at_most(of_star, most * size, of_head, most * size)
+  sum_is_at_most(of_star.plus(of_head), most * size + most * size, of_tail, most * size)
+  pinning_error_is_three_shares(pose, own, seen)
+  prove most * size + most * size + most * size == 3 * tolerance * size * pose.divisor
+  scaling_keeps_bounds(pinning_error(own, seen), 3 * tolerance * size, pose.divisor)
+}
+
+// A copy's star is within three tolerances of where pinning puts it, and so within one more unit of
+// a `spot` that's been rounded.
+pub proof fn star_is_close(pose: Pose, own: Triangle, seen: Triangle, tolerance: Int, spot: Point) {
+  require is_copy_of(pose, own, seen, tolerance), own.is_pinned_near(seen.head, seen.tail, spot)
+  claim between(spot, seen.star).is_at_most(3 * tolerance + 1)
+
+  size = own.span().squared_length()
+  rounding = own.pinned_offset(seen.span()).minus(between(seen.head, spot).scaled(size))
+  pinning_error_is_small(pose, own, seen, tolerance)
+  difference_is_at_most(rounding, size, pinning_error(own, seen), 3 * tolerance * size)
+  prove rounding.minus(pinning_error(own, seen)) == between(spot, seen.star).scaled(size)
+  prove size + 3 * tolerance * size == (3 * tolerance + 1) * size
+  scaling_keeps_bounds(between(spot, seen.star), 3 * tolerance + 1, size)
+}
