@@ -10,6 +10,9 @@ pub data Matching { min_size: Size, max_size: Size, tolerance: Size }
 // product is that of complex numbers, so it can turn and scale, but can't mirror or stretch.
 pub data Pose { turn: Point, shift: Point, divisor: Int } where divisor > 0
 
+// Some stars in the sky, in the order of a pattern's stars, and the pose that's meant to fit them.
+pub data Figure { stars: List<Point>, pose: Pose }
+
 // This sets a size to about a tenth of a unit, and keeps squared distances within an Int.
 const precision = 100_000
 
@@ -39,6 +42,14 @@ pub spec fn is_copy(stars: [Point], pattern: Pattern, pose: Pose, matching: Matc
     and every i in 0..stars.size {
       lands_within(pose, pattern.stars[i], stars[i], matching.tolerance)
     }
+}
+
+pub spec fn are_among(stars: [Point], others: [Point]) -> Bool {
+  every star in stars { others.has(star) }
+}
+
+pub spec fn Figure.is_copy_among(self, sky: [Point], pattern: Pattern, matching: Matching) -> Bool {
+  is_copy(@stars, pattern, @pose, matching) and are_among(@stars, sky)
 }
 
 // Turns the pattern by `angle` radians, and puts its anchors about `size` apart around `center`.

@@ -3,66 +3,167 @@
 // A copy's anchors may be off by the tolerance too, so pinning the pattern to them puts its size
 // off by up to two tolerances, and its other stars by up to three. The search allows for all of
 // that. So it finds every copy, and also some shapes that are only nearly copies.
+import ./exact { between }
 import ./pattern { Pattern }
+import ./pinning { Triangle, size_is_close, star_is_close }
 import ./point { Point }
-import ./pose { Matching }
+import ./pose { Figure, Matching, are_among }
 
 // All the stars that are near the pattern's, when its anchors are pinned to one pair of stars.
 pub data Lookalike { stars: List<Point> }
 
-// Stars in order from left to right, so that a lookup only has to read a narrow strip.
-type Chart { stars: List<Point> }
-
-fn Chart.new(stars: [Point]) -> Chart { Chart { stars: stars.sorted_by(star => star.x) } }
-
-fn Chart.near(self, spot: Point, distance: Size) -> List<Point> {
-  left = spot.x - distance
-  right = spot.x + distance
-  first = @stars.partition_point(star => star.x < left)
-  end = @stars.partition_point(star => star.x <= right)
-  @stars[first..end].filter(star => star.is_within(spot, distance))
-}
-
-// The extra unit covers the rounding in `expected_spot`.
-fn reach(matching: Matching) -> Size { 3 * matching.tolerance + 1 }
-
-// Returns where one of the pattern's own stars goes if its anchors are pinned to `head` and `tail`.
-fn expected_spot(pattern: Pattern, own: Point, head: Point, tail: Point) -> Point {
-  offset = own.minus(pattern.stars[pattern.head]).times(tail.minus(head))
-  head.plus(offset.times(pattern.span().mirrored()).divided(pattern.squared_size()))
-}
-
-fn lookalike_at(
-  chart: Chart,
-  pattern: Pattern,
-  matching: Matching,
-  head: Point,
-  tail: Point,
-) -> Lookalike? {
-  slack = 2 * matching.tolerance
-  shortest = max(matching.min_size - slack, 0)
-  if not tail.minus(head).has_length_in(shortest, matching.max_size + slack) { return none }
-
-  var stars = List<Point>()
-  for own in pattern.stars {
-    near = chart.near(expected_spot(pattern, own, head, tail), reach(matching))
-    if near.is_empty() { return none }
-    for star in near {
-      if not stars.has(star) { stars.push(star) }
-    }
+// The stars are in order from left to right, so that a lookup only has to read a narrow strip.
+type Search { stars: List<Point>, pattern: Pattern, matching: Matching }
+  claim every i in 0..@stars.size {
+    every j in 0..i { @stars[j].x <= @stars[i].x }
   }
 
-  if stars.size < pattern.stars.size { none } else { Lookalike { stars } }
+pub fn lookalikes(stars: [Point], pattern: Pattern, matching: Matching) -> List<Lookalike> {
+  // No copy is missed, whatever its pose.
+  claim every figure: Figure {
+    if figure.is_copy_among(stars, pattern, matching) { is_reported(figure, result) }
+  }
+
+  search = Search { stars: stars.sorted_by(star => star.x), pattern, matching }
+  prove are_among(stars, search.stars)
+  var found = List<Lookalike>()
+  for i, head in stars {
+    invariant every figure: Figure {
+      if search.seeks(figure) and stars[..i].has(figure.stars[pattern.head]) {
+        is_reported(figure, found)
+      }
+    }
+
+    found.append(search.with_head(head))
+  }
+
+  found
 }
 
-pub fn lookalikes(stars: [Point], pattern: Pattern, matching: Matching) -> List<Lookalike> {
-  chart = Chart(stars)
+pub spec fn is_reported(figure: Figure, found: [Lookalike]) -> Bool {
+  any lookalike in found { are_among(figure.stars, lookalike.stars) }
+}
+
+spec fn Search.seeks(self, figure: Figure) -> Bool {
+  figure.is_copy_among(@stars, @pattern, @matching)
+}
+
+spec fn Search.seeks_at(self, figure: Figure, head: Point, tail: Point) -> Bool {
+  @seeks(figure) and figure.stars[@pattern.head] == head and figure.stars[@pattern.tail] == tail
+}
+
+fn Search.with_head(self, head: Point) -> List<Lookalike> {
+  claim every figure: Figure {
+    if @seeks(figure) and figure.stars[@pattern.head] == head { is_reported(figure, result) }
+  }
+
   var found = List<Lookalike>()
-  for head in stars {
-    for tail in stars {
-      if lookalike_at(chart, pattern, matching, head, tail) is some(each) { found.push(each) }
+  for i, tail in @stars {
+    invariant every figure: Figure {
+      every j in 0..i {
+        if @seeks_at(figure, head, @stars[j]) { is_reported(figure, found) }
+      }
+    }
+
+    if @could_be_anchors(head, tail) and @with_anchors(head, tail) is some(lookalike) {
+      found.push(lookalike)
     }
   }
 
   found
+}
+
+fn Search.could_be_anchors(self, head: Point, tail: Point) -> Bool {
+  claim every figure: Figure {
+    if @seeks_at(figure, head, tail) { result }
+  } by {
+    own_head = @pattern.stars[@pattern.head]
+    own_tail = @pattern.stars[@pattern.tail]
+    size_is_close(
+      figure.pose, own_head, own_tail, head, tail, @matching.tolerance, @matching.min_size,
+    )
+    size_is_close(
+      figure.pose, own_head, own_tail, head, tail, @matching.tolerance, @matching.max_size,
+    )
+  }
+
+  slack = 2 * @matching.tolerance
+  tail.minus(head).has_length_in(max(@matching.min_size - slack, 0), @matching.max_size + slack)
+}
+
+fn Search.with_anchors(self, head: Point, tail: Point) -> Lookalike? {
+  claim every figure: Figure {
+    if @seeks_at(figure, head, tail) {
+      result is some(found) and are_among(figure.stars, found.stars)
+    }
+  }
+
+  var stars = List<Point>()
+  for part in 0..@pattern.stars.size {
+    invariant every figure: Figure {
+      if @seeks_at(figure, head, tail) {
+        every i in 0..part { stars.has(figure.stars[i]) }
+      }
+    }
+
+    near = @candidates(head, tail, part)
+    if near.is_empty() { return none }
+    stars.append(near.filter(star => not stars.has(star)))
+  }
+
+  prove every figure: Figure {
+    if @seeks_at(figure, head, tail) { stars.size >= @pattern.stars.size }
+  } by {
+    pigeonhole(figure.stars, star => star, stars)
+  }
+
+  if stars.size < @pattern.stars.size { none } else { Lookalike { stars } }
+}
+
+// Returns the stars that could be the pattern's star at position `part`, given these anchors.
+fn Search.candidates(self, head: Point, tail: Point, part: Size) -> List<Point> {
+  require part < @pattern.stars.size
+  claim every figure: Figure {
+    if @seeks_at(figure, head, tail) { result.has(figure.stars[part]) }
+  }
+
+  own = @pattern.stars[part]
+  spot = expected_spot(@pattern, own, head, tail)
+  reach = 3 * @matching.tolerance + 1  // The extra unit is for the rounding of the spot.
+  prove every figure: Figure {
+    if @seeks_at(figure, head, tail) { between(spot, figure.stars[part]).is_at_most(reach) }
+  } by {
+    seen = Triangle { head, tail, star: figure.stars[part] }
+    star_is_close(figure.pose, with_own_anchors(@pattern, own), seen, @matching.tolerance, spot)
+  }
+
+  @stars_near(spot, reach)
+}
+
+spec fn with_own_anchors(pattern: Pattern, star: Point) -> Triangle {
+  Triangle { head: pattern.stars[pattern.head], tail: pattern.stars[pattern.tail], star }
+}
+
+// Returns where one of the pattern's own stars goes if its anchors are pinned to `head` and `tail`.
+fn expected_spot(pattern: Pattern, own: Point, head: Point, tail: Point) -> Point {
+  claim with_own_anchors(pattern, own).is_pinned_near(head, tail, result)
+
+  offset = own.minus(pattern.stars[pattern.head]).times(tail.minus(head))
+  head.plus(offset.times(pattern.span().mirrored()).divided(pattern.squared_size()))
+}
+
+fn Search.stars_near(self, spot: Point, distance: Size) -> List<Point> {
+  claim every star in @stars {
+    if between(spot, star).is_at_most(distance) { result.has(star) }
+  }
+
+  left = spot.x - distance
+  right = spot.x + distance
+  prove every star in @stars {
+    if between(spot, star).is_at_most(distance) { left <= star.x <= right }
+  }
+
+  first = @stars.partition_point(star => star.x < left)
+  end = @stars.partition_point(star => star.x <= right)
+  @stars[first..end].filter(star => star.is_within(spot, distance))
 }
