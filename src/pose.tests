@@ -1,6 +1,4 @@
-import ./samples { kite, points, usual_matching }
-
-const unmoved = Pose { turn: Point(1, 0), shift: Point(0, 0), divisor: 1 }
+import ./samples { kite, points, unmoved, usual_matching }
 
 test "a pose turns, scales and moves a pattern" {
   pose = Pose(kite(), Point(10, 20), 300.0, 90.0.to_radians())

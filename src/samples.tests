@@ -1,9 +1,11 @@
 // Patterns and settings that several modules' tests share.
 import ./pattern { Pattern }
 import ./point { Point }
-import ./pose { Matching }
+import ./pose { Figure, Matching, Pose }
+import ./sky { Hidden }
 
 pub const usual_matching = Matching { min_size: 160, max_size: 320, tolerance: 4 }
+pub const unmoved = Pose { turn: Point(1, 0), shift: Point(0, 0), divisor: 1 }
 
 pub fn points(pairs: [(Int, Int)]) -> List<Point> { pairs.map(((x, y)) => Point(x, y)) }
 
@@ -13,3 +15,7 @@ pub fn shape(name: Str, pairs: [(Int, Int)]) -> Pattern {
 
 // Its size is 200, and its first two stars are its anchors.
 pub fn kite() -> Pattern { shape("Kite", [(0, 0), (200, 0), (140, 70), (120, -50)]) }
+
+pub fn hidden_kite() -> Hidden {
+  Hidden { pattern: kite(), answer: Figure { stars: kite().stars, pose: unmoved } }
+}

@@ -1,0 +1,79 @@
+// A sky while it's being made, and the breaking up of its accidental copies.
+import ./pattern { Pattern }
+import ./point { Point }
+import ./pose { Figure, Matching, are_among }
+import ./search { Lookalike, lookalikes }
+
+// A near miss, which would be a copy but for the star at position `stray`.
+pub data Decoy { figure: Figure, stray: Size } where stray < figure.stars.size
+
+// A pattern, with all that's been planted for it.
+pub data Hidden { pattern: Pattern, answer: Figure, decoys: List<Decoy> = [] }
+
+// The field is the stars that belong to no answer or decoy, oldest first.
+pub data Sky { hidden: List<Hidden> = [], field: List<Point> = [] }
+
+pub fn Hidden.stars(self) -> List<Point> {
+  claim are_among(@answer.stars, result)
+
+  @answer.stars + @decoys.flat_map(decoy => decoy.figure.stars)
+}
+
+pub fn Sky.stars(self) -> List<Point> {
+  claim every hidden in @hidden { are_among(hidden.answer.stars, result) }
+
+  @hidden.flat_map(hidden => hidden.stars()) + @field
+}
+
+// Every copy of the pattern among these stars is made of the answer's own stars.
+pub spec fn Hidden.is_only_copy(self, stars: [Point], matching: Matching) -> Bool {
+  every figure: Figure {
+    if figure.is_copy_among(stars, @pattern, matching) { are_among(figure.stars, @answer.stars) }
+  }
+}
+
+// Returns the pattern's lookalikes that have a star from outside its answer.
+pub fn Hidden.accidents(self, stars: [Point], matching: Matching) -> List<Lookalike> {
+  claim if result.is_empty() { @is_only_copy(stars, matching) }
+
+  lookalikes(stars, @pattern, matching)
+    .filter(found => found.stars.any(star => not @answer.stars.has(star)))
+}
+
+pub fn Sky.accidents(self, matching: Matching) -> List<Lookalike> {
+  stars = @stars()
+  @hidden.flat_map(hidden => hidden.accidents(stars, matching))
+}
+
+// Removes field stars until no accident is left, and returns how many that took. The answers and
+// decoys mustn't make an accident by themselves.
+pub fn Sky.break_up_accidents(edit self, matching: Matching) -> Int {
+  // Only the field loses stars.
+  claim @hidden == old @hidden
+
+  // Every star of every answer is still in the sky.
+  claim every hidden in old @hidden { are_among(hidden.answer.stars, @stars()) }
+
+  size_before = @field.size
+  loop {
+    accidents = @accidents(matching)
+    if accidents.is_empty() { return size_before - @field.size }
+
+    culprits = choose_culprits(accidents, @field)
+    @field.retain(star => not culprits.has(star))
+  }
+}
+
+// Picks the newest field star of each accident, unless the accident already loses a star. Sparing
+// the older ones means that adding stars to a clean field never leaves it smaller than it was.
+fn choose_culprits(accidents: [Lookalike], field: [Point]) -> Set<Point> {
+  var culprits = Set<Point>()
+  for accident in accidents {
+    if accident.stars.any(star => culprits.has(star)) { continue }
+
+    newest = field.last_where(star => accident.stars.has(star))
+    culprits.add(newest else panic("the answers and decoys make an accident by themselves"))
+  }
+
+  culprits
+}
