@@ -13,6 +13,11 @@ pub data Hidden { pattern: Pattern, answer: Figure, decoys: List<Decoy> = [] }
 // The field is the stars that belong to no answer or decoy, oldest first.
 pub data Sky { hidden: List<Hidden> = [], field: List<Point> = [] }
 
+// Whether `star` is within `miss` of the place that the stray star left empty.
+pub fn Decoy.is_spoiled_by(self, star: Point, pattern: Pattern, miss: Size) -> Bool {
+  @figure.pose.puts_within(pattern.stars[@stray], star, miss)
+}
+
 pub fn Hidden.stars(self) -> List<Point> {
   claim are_among(@answer.stars, result)
 

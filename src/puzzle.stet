@@ -1,0 +1,97 @@
+// A finished sky. The only way to get one is through a check that it keeps the rules.
+import ./pattern { Pattern }
+import ./point { Point }
+import ./pose { Figure, has_stated_size, lands_within }
+import ./rules { Rules }
+import ./search { lookalikes }
+import ./sky { Decoy, Hidden, Sky }
+
+pub type Puzzle {
+  pub readonly sky: Sky,
+  pub readonly stars: List<Point>,
+  pub readonly rules: Rules,
+}
+  claim every hidden in @sky.hidden { is_fair(hidden, @stars, @rules) }
+
+spec fn is_fair(hidden: Hidden, stars: [Point], rules: Rules) -> Bool {
+  hidden.answer.is_copy_among(stars, hidden.pattern, rules.matching())
+    and hidden.is_only_copy(stars, rules.matching())
+    and every decoy in hidden.decoys {
+      is_tempting(decoy, hidden.pattern, stars, rules)
+        and misses_visibly(decoy, hidden.pattern, stars, rules)
+    }
+}
+
+// The decoy is in the sky at a stated size, and all but one of its stars are in place.
+spec fn is_tempting(decoy: Decoy, pattern: Pattern, stars: [Point], rules: Rules) -> Bool {
+  decoy.figure.stars.size == pattern.stars.size
+    and has_stated_size(pattern, decoy.figure.pose, rules.matching())
+    and every i, star in decoy.figure.stars {
+      stars.has(star)
+        and (i == decoy.stray
+          or lands_within(decoy.figure.pose, pattern.stars[i], star, rules.tolerance))
+    }
+}
+
+// Neither the stray star nor any other is near the empty place, and no other pose comes close.
+pub spec fn misses_visibly(decoy: Decoy, pattern: Pattern, stars: [Point], rules: Rules) -> Bool {
+  decoy.stray < pattern.stars.size
+    and every star in stars {
+      not lands_within(decoy.figure.pose, pattern.stars[decoy.stray], star, rules.miss)
+    }
+    and every figure: Figure {
+      not figure.is_copy_among(decoy.figure.stars, pattern, rules.lenient_matching())
+    }
+}
+
+// Returns none if the sky breaks a rule.
+pub fn Puzzle.new(take sky: Sky, rules: Rules) -> Puzzle? {
+  claim if result is some(puzzle) { puzzle.sky == old sky and puzzle.rules == rules }
+
+  // In the order of planting, the answers would be the first stars in the picture's source.
+  stars = sky.stars().sorted_by(star => (star.x, star.y))
+  for hidden in sky.hidden {
+    if not check_hidden(hidden, stars, rules) { return none }
+  }
+
+  Puzzle { sky, stars, rules }
+}
+
+fn check_hidden(hidden: Hidden, stars: [Point], rules: Rules) -> Bool {
+  claim if result { is_fair(hidden, stars, rules) }
+
+  for decoy in hidden.decoys {
+    if not check_tempting(decoy, hidden.pattern, stars, rules) { return false }
+    if not check_miss(decoy, hidden.pattern, stars, rules) { return false }
+  }
+
+  hidden.answer.pose.fits(hidden.answer.stars, hidden.pattern, rules.matching())
+    and hidden.answer.stars.all(star => stars.has(star))
+    and hidden.accidents(stars, rules.matching()).is_empty()
+}
+
+fn check_tempting(decoy: Decoy, pattern: Pattern, stars: [Point], rules: Rules) -> Bool {
+  claim result == is_tempting(decoy, pattern, stars, rules)
+
+  pose = decoy.figure.pose
+  if decoy.figure.stars.size != pattern.stars.size { return false }
+  for i, star in decoy.figure.stars {
+    if not stars.has(star) { return false }
+    if i != decoy.stray and not pose.puts_within(pattern.stars[i], star, rules.tolerance) {
+      return false
+    }
+  }
+
+  pose.has_allowed_size(pattern, rules.matching())
+}
+
+pub fn check_miss(decoy: Decoy, pattern: Pattern, stars: [Point], rules: Rules) -> Bool {
+  require decoy.stray < pattern.stars.size
+  claim if result { misses_visibly(decoy, pattern, stars, rules) }
+
+  for star in stars {
+    if decoy.is_spoiled_by(star, pattern, rules.miss) { return false }
+  }
+
+  lookalikes(decoy.figure.stars, pattern, rules.lenient_matching()).is_empty()
+}

@@ -1,0 +1,58 @@
+import ./pose { Pose }
+import ./rules { usual_rules }
+import ./samples { hidden_kite, kite, points, shape, unmoved }
+
+const aside = Pose { ..unmoved, shift: Point(-300, 250) }
+
+fn decoy_of(pattern: Pattern, stray: Size, step: Point) -> Decoy {
+  var stars = pattern.stars.map(own => aside.place(own))
+  stars[stray] = stars[stray].plus(step)
+  Decoy { figure: Figure { stars, pose: aside }, stray }
+}
+
+fn passes(hidden: Hidden, field: [Point] = []) -> Bool {
+  Puzzle(Sky { hidden: [hidden], field }, usual_rules) is not none
+}
+
+fn kite_with(decoy: Decoy) -> Hidden { Hidden { ..hidden_kite(), decoys: [decoy] } }
+
+test "a fair sky passes, and its stars are listed by position" {
+  sky = Sky { hidden: [hidden_kite()], field: [Point(130, 300)] }
+  puzzle = Puzzle(sky, usual_rules) else panic("it's fair")
+  expect puzzle.stars == points([(0, 0), (120, -50), (130, 300), (140, 70), (200, 0)])
+}
+
+test "an answer that's bent, or of the wrong size, is refused" {
+  var bent = hidden_kite()
+  bent.answer.stars[2].y += 5
+  expect not passes(bent)
+  expect Puzzle(Sky { hidden: [hidden_kite()] }, Rules { ..usual_rules, max_size: 199 }) is none
+}
+
+test "a second copy is refused" {
+  expect not passes(hidden_kite(), kite().stars.map(own => aside.place(own)))
+}
+
+test "a stray star has to be more than the stated distance from its place" {
+  expect passes(kite_with(decoy_of(kite(), 2, Point(0, 31))))
+  expect not passes(kite_with(decoy_of(kite(), 2, Point(0, 30))))
+}
+
+test "no other star may be near a decoy's empty place" {
+  hidden = kite_with(decoy_of(kite(), 2, Point(0, 40)))
+  expect passes(hidden, [Point(-160, 320 - 31)])
+  expect not passes(hidden, [Point(-160, 320 - 30)])
+}
+
+test "a decoy with two stars out of place is refused" {
+  var decoy = decoy_of(kite(), 2, Point(0, 40))
+  decoy.figure.stars[3].x += 5
+  expect not passes(kite_with(decoy))
+}
+
+test "a decoy that's nearly a larger copy is refused" {
+  comet = shape("Comet", [(0, 0), (20, 15), (20, -10), (320, 0)])
+  hidden = Hidden { pattern: comet, answer: Figure { stars: comet.stars, pose: unmoved } }
+  expect passes(hidden)
+  expect not passes(Hidden { ..hidden, decoys: [decoy_of(comet, 3, Point(40, 0))] })
+}

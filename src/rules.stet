@@ -1,0 +1,26 @@
+// The numbers that a puzzle promises. All lengths are in the sky's units.
+import ./pose { Matching }
+
+// The sky is a disc around the origin.
+pub const sky_radius = 500
+pub const sky_width = 2 * sky_radius
+
+// Stars are kept more than this far apart, so that no two of them blur into one.
+pub const star_gap = 16
+
+pub type Length = Int where 1 <= it <= sky_width
+
+// `miss` is the distance that a decoy's stray star has to exceed.
+pub data Rules { min_size: Length, max_size: Length, tolerance: Length, miss: Length }
+
+pub const usual_rules = Rules { min_size: 160, max_size: 320, tolerance: 4, miss: 30 }
+
+pub fn Rules.matching(self) -> Matching {
+  Matching { min_size: @min_size, max_size: @max_size, tolerance: @tolerance }
+}
+
+// Nudging and resizing a pattern can share a stray star's error among the other stars, and so hide
+// it. A decoy therefore has to fail this much kinder test too.
+pub fn Rules.lenient_matching(self) -> Matching {
+  Matching { min_size: 0, max_size: sky_width, tolerance: 2 * @tolerance }
+}
