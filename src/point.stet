@@ -1,5 +1,7 @@
 // Points have whole coordinates, so the stars that are checked are exactly those that are drawn.
 // As on graph paper, y grows upward.
+import math { tau }
+import random { Rng }
 import ./exact { between, halves_are_at_most, vector }
 
 pub data Point { x: Int, y: Int }
@@ -12,6 +14,16 @@ pub fn Point.rounded(x: F64, y: F64) -> Point {
     x: x.round().to_int() else panic("x is far outside the sky"),
     y: y.round().to_int() else panic("y is far outside the sky"),
   }
+}
+
+pub fn Point.polar(length: F64, angle: F64) -> Point {
+  Point.rounded(length * angle.cos(), length * angle.sin())
+}
+
+// Picks evenly from a disc around the origin.
+pub fn Point.random(edit rng: Rng, radius: F64) -> Point {
+  length = radius * rng.float().sqrt()
+  Point.polar(length, rng.float() * tau)
 }
 
 pub fn Point.plus(self, other: Point) -> Point {
@@ -79,6 +91,10 @@ pub fn Point.is_within(self, other: Point, distance: Size) -> Bool {
   claim result == between(other, self).is_at_most(distance)
 
   @squared_distance(other) <= distance * distance
+}
+
+pub fn Point.is_clear_of(self, others: [Point], distance: Size) -> Bool {
+  not others.any(other => @is_within(other, distance))
 }
 
 pub fn Point.has_length_in(self, shortest: Size, longest: Size) -> Bool {

@@ -55,7 +55,7 @@ pub spec fn Figure.is_copy_among(self, sky: [Point], pattern: Pattern, matching:
 // Turns the pattern by `angle` radians, and puts its anchors about `size` apart around `center`.
 pub fn Pose.new(pattern: Pattern, center: Point, size: F64, angle: F64) -> Pose {
   scale = size * F64(precision) / F64(pattern.squared_size()).sqrt()
-  turn = Point.rounded(scale * angle.cos(), scale * angle.sin())
+  turn = Point.polar(scale, angle)
   middle = pattern.stars[pattern.head].plus(pattern.stars[pattern.tail]).times(turn).divided(2)
   Pose { turn, shift: center.scaled(precision).minus(middle), divisor: precision }
 }

@@ -1,0 +1,164 @@
+// Makes a puzzle: plants the answers, then the decoys, and then fills in the field.
+import math { tau }
+import random { Rng }
+import ./pattern { Pattern }
+import ./point { Point }
+import ./pose { Figure, Pose }
+import ./puzzle { Puzzle, check_miss }
+import ./rules { Rules, sky_radius, star_gap }
+import ./search { lookalikes }
+import ./sky { Decoy, Hidden, Sky }
+
+// How many random places are tried for one answer or decoy, and how many of those may turn out to
+// make an accidental copy, before the maker gives up.
+const max_placings = 20_000
+const max_clashes = 200
+
+// The field grows by this many tries at a time, until so many rounds in a row have added nothing.
+const stars_per_round = 40
+const max_idle_rounds = 25
+
+// `decoys` is how many each pattern gets.
+pub data Order { patterns: List<Pattern>, decoys: Size, field: Size, rules: Rules }
+
+// `removed` counts the field stars that were removed to break up accidental copies.
+pub data Made { puzzle: Puzzle, removed: Int }
+
+pub type Obstacle =
+  | no_room(pattern: Text)
+  | no_room_for_decoy(pattern: Text)
+  | clash(planted: Text, repeated: Text)
+  | field_is_full(stars: Int)
+
+type Maker { rules: Rules, rng: Rng, sky: Sky = Sky {} }
+
+pub fn make(order: Order, take rng: Rng) -> Made uses nothing {
+  var maker = Maker { rules: order.rules, rng }
+  for i, pattern in order.patterns { maker.plant_answer(pattern, order.patterns[i + 1..]) }
+  for i in 0..order.patterns.size {
+    for _ in 0..order.decoys { maker.plant_decoy(i) }
+  }
+
+  removed = maker.fill_field(order.field)
+  puzzle = Puzzle(maker.sky, order.rules) else panic("the finished sky breaks a rule")
+  Made { puzzle, removed }
+}
+
+// An accident among planted stars couldn't be broken up, so a place that makes one is passed over.
+fn Maker.plant_answer(edit self, pattern: Pattern, waiting: [Pattern]) {
+  var clashes = 0
+  for _ in 0..max_placings {
+    answer = @random_figure(pattern) else continue
+    if not has_room(answer.stars, @sky.stars()) { continue }
+
+    var sky = @sky
+    sky.hidden.push(Hidden { pattern, answer })
+    repeated = repeated_pattern(sky, waiting, @rules) else {
+      @sky = sky
+      return
+    }
+
+    clashes += 1
+    if clashes == max_clashes { fail Obstacle.clash(pattern.name, repeated) }
+  }
+
+  fail Obstacle.no_room(pattern.name)
+}
+
+fn Maker.plant_decoy(edit self, index: Size) {
+  pattern = @sky.hidden[index].pattern
+  var clashes = 0
+  for _ in 0..max_placings {
+    decoy = @random_decoy(pattern) else continue
+    var sky = @sky
+    sky.hidden[index].decoys.push(decoy)
+    repeated = repeated_pattern(sky, [], @rules) else {
+      @sky = sky
+      return
+    }
+
+    clashes += 1
+    if clashes == max_clashes { fail Obstacle.clash("a decoy of {pattern.name}", repeated) }
+  }
+
+  fail Obstacle.no_room_for_decoy(pattern.name)
+}
+
+// Names a pattern that's in the sky by accident. Those in `waiting` have no answers yet.
+fn repeated_pattern(sky: Sky, waiting: [Pattern], rules: Rules) -> Text? {
+  stars = sky.stars()
+  for hidden in sky.hidden {
+    if not hidden.accidents(stars, rules.matching()).is_empty() { return hidden.pattern.name }
+  }
+
+  for pattern in waiting {
+    if not lookalikes(stars, pattern, rules.matching()).is_empty() { return pattern.name }
+  }
+
+  none
+}
+
+// Returns none if rounding took the size out of range.
+fn Maker.random_figure(edit self, pattern: Pattern) -> Figure? {
+  size = F64(@rules.min_size) + @rng.float() * F64(@rules.max_size - @rules.min_size)
+
+  // Any farther out, one of the anchors would be past the edge at every angle.
+  farthest = (F64(sky_radius * sky_radius) - size * size / 4.0).sqrt()
+  center = Point.random(edit @rng, farthest)
+  pose = Pose(pattern, center, size, @rng.float() * tau)
+  if not pose.has_allowed_size(pattern, @rules.matching()) { return none }
+  Figure { stars: pattern.stars.map(own => pose.place(own)), pose }
+}
+
+// Returns none unless the decoy has room, misses visibly and spoils no earlier decoy.
+fn Maker.random_decoy(edit self, pattern: Pattern) -> Decoy? {
+  var figure = try @random_figure(pattern)
+  stray = @rng.below(pattern.stars.size)
+  distance = F64(@rules.miss) * (1.0 + @rng.float() / 2.0)
+  figure.stars[stray] = figure.stars[stray].plus(Point.polar(distance, @rng.float() * tau))
+
+  others = @sky.stars()
+  if not has_room(figure.stars, others) or figure.stars.any(star => @spoils_decoy(star)) {
+    return none
+  }
+
+  decoy = Decoy { figure, stray }
+  if check_miss(decoy, pattern, others + decoy.figure.stars, @rules) { decoy } else { none }
+}
+
+fn Maker.spoils_decoy(self, star: Point) -> Bool {
+  @sky.hidden.any(hidden => {
+    hidden.decoys.any(decoy => decoy.is_spoiled_by(star, hidden.pattern, @rules.miss))
+  })
+}
+
+// Returns how many stars had to be removed on the way.
+fn Maker.fill_field(edit self, wanted: Size) -> Int {
+  var removed = 0, idle_rounds = 0
+  while @sky.field.size < wanted {
+    size_before = @sky.field.size
+    for _ in 0..stars_per_round {
+      star = Point.random(edit @rng, F64(sky_radius))
+      if has_room([star], @sky.stars()) and not @spoils_decoy(star) { @sky.field.push(star) }
+      if @sky.field.size == wanted { break }
+    }
+
+    removed += @sky.break_up_accidents(@rules.matching())
+    idle_rounds = if @sky.field.size > size_before { 0 } else { idle_rounds + 1 }
+    if idle_rounds == max_idle_rounds { fail Obstacle.field_is_full(@sky.field.size) }
+  }
+
+  removed
+}
+
+// Whether the new stars are all inside the sky, and clear of each other and of the others.
+fn has_room(stars: [Point], others: [Point]) -> Bool {
+  for i, star in stars {
+    if not star.has_length_in(0, sky_radius) { return false }
+    if not star.is_clear_of(stars[..i], star_gap) or not star.is_clear_of(others, star_gap) {
+      return false
+    }
+  }
+
+  true
+}

@@ -1,0 +1,74 @@
+import ./rules { usual_rules }
+import ./samples { kite, shape }
+
+fn usual_order() -> Order {
+  wedge = shape("Wedge", [(0, 0), (10, 0), (4, 5)])
+  zigzag = shape("Zigzag", [(0, 5), (3, 1), (6, 3), (9, 0), (12, 4)])
+  Order { patterns: [kite(), wedge, zigzag], decoys: 2, field: 20, rules: usual_rules }
+}
+
+test "the sky has what was ordered, with every star inside it and clear of the rest" {
+  order = usual_order()
+  puzzle = make(order, random.new(each(0..20))).puzzle
+  expect puzzle.sky.hidden.map(hidden => hidden.pattern) == order.patterns
+  expect puzzle.sky.hidden.all(hidden => hidden.decoys.size == 2)
+  expect puzzle.stars.size == (4 + 3 + 5) * 3 + 20
+  for i, star in puzzle.stars {
+    expect star.squared_length() <= 500 * 500
+    expect puzzle.stars[..i].all(other => star.squared_distance(other) > 16 * 16)
+  }
+}
+
+test "the seed decides the puzzle" {
+  first = make(usual_order(), random.new(1))
+  expect make(usual_order(), random.new(1)) == first
+  expect make(usual_order(), random.new(2)) != first
+}
+
+test "stars that are removed from a busy field are replaced" {
+  made = make(Order { ..usual_order(), patterns: [kite()], field: 150 }, random.new(1))
+  expect made.removed > 0 and made.puzzle.sky.field.size == 150
+}
+
+test "symmetric and straight patterns can be hidden" {
+  pattern =
+    each(shape("Square", [(0, 0), (1, 0), (1, 1), (0, 1)]), shape("Belt", [(0, 0), (1, 0), (2, 0)]))
+  expect make(Order { ..usual_order(), patterns: [pattern] }, random.new(1)).puzzle.sky.field.size
+    == 20
+}
+
+test "the sizes may be a narrow range, or nearly fill the sky" {
+  (min_size, max_size) = each((200, 201), (950, 1000))
+  rules = Rules { ..usual_rules, min_size, max_size }
+  expect make(Order { ..usual_order(), rules }, random.new(1)).puzzle.rules == rules
+}
+
+test "a pattern that's part of another can't appear just once" {
+  part = shape("Part", [(0, 0), (200, 0), (140, 70)])
+  order = Order { ..usual_order(), patterns: each([kite(), part], [part, kite()]) }
+  expect make(order, random.new(1)) fails Obstacle.clash("Kite", "Part")
+}
+
+test "nor can one that's very nearly part of another" {
+  // At this size, three of the zigzag's stars are about 10 units from being the wedge.
+  wedge = shape("Wedge", [(0, 0), (10, 0), (2, 4)])
+  rules = Rules { ..usual_rules, min_size: 200, max_size: 201 }
+  order = Order { ..usual_order(), patterns: [wedge, usual_order().patterns[2]], rules }
+  expect make(order, random.new(1)) fails Obstacle.clash("Zigzag", "Wedge")
+}
+
+test "a pattern whose stars would blur together is refused" {
+  twins = shape("Twins", [(0, 0), (100, 0), (100, 1)])
+  expect make(Order { ..usual_order(), patterns: [twins] }, random.new(1)) fails Obstacle.no_room(
+    "Twins"
+  )
+}
+
+test "a decoy that can't miss by enough is refused" {
+  order = Order { ..usual_order(), rules: Rules { ..usual_rules, miss: 400 } }
+  expect make(order, random.new(1)) fails Obstacle.no_room_for_decoy("Kite")
+}
+
+test "a field that can't be kept clean is refused" {
+  expect make(Order { ..usual_order(), field: 1_000_000 }, random.new(1)) fails :field_is_full(_)
+}
