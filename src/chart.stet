@@ -1,0 +1,110 @@
+// Draws the round star chart, with or without its solution.
+import markup
+import random
+import ./ink { Brightness, Pen, Theme }
+import ./point { Point }
+import ./puzzle { Puzzle }
+import ./rules { sky_radius }
+import ./sky { Decoy, Hidden }
+
+pub const center = Point(580, 570)
+const rim = sky_radius + 22
+
+// One field star in this many is as bright as an anchor.
+const bright_odds = 10
+
+pub type View = sky | key
+
+pub fn draw(puzzle: Puzzle, view: View, theme: Theme) -> Html {
+  solution: List<Html> = match view {
+    :sky => []
+    :key => draw_solution(puzzle, theme)
+  }
+
+  stars = puzzle.stars.map(star => ink.star(on_page(star), brightness(star, puzzle), theme))
+  """
+    {draw_dial(theme)}{solution}<g id="stars">\n{stars}</g>\n
+    """
+}
+
+fn on_page(star: Point) -> Point { center.plus(star.mirrored()) }
+
+// Anchors are bright, which gives the eye somewhere to start. A decoy's are as bright as an
+// answer's, and everything else depends only on where the star is.
+fn brightness(star: Point, puzzle: Puzzle) -> Brightness {
+  var rng = random.stream(star.x, star.y)
+  is_lucky = rng.below(bright_odds) == 0 and puzzle.sky.field.has(star)
+  if is_lucky or puzzle.sky.hidden.any(hidden => is_anchor(star, hidden)) { return :bright }
+  [Brightness.dim, :modest, :middling][rng.below(3)]
+}
+
+fn is_anchor(star: Point, hidden: Hidden) -> Bool {
+  [hidden.pattern.head, hidden.pattern.tail].any(part => {
+    hidden.answer.stars[part] == star
+      or hidden.decoys.any(decoy => decoy.figure.stars[part] == star)
+  })
+}
+
+fn draw_dial(theme: Theme) -> Html {
+  var marks: List<Html> = [ink.ring(center, rim + 14), ink.ring(center, rim)]
+  for degrees in 0..360 by 5 {
+    length = if degrees % 30 == 0 { 14 } else { 6 }
+    marks.push("""
+      <path d="M{center.x + rim} {center.y}h{length}" transform="rotate({degrees} {center.x} {center.y})"/>\n
+      """)
+  }
+
+  ink.group("dial", Pen { color: theme.frame, width: "1.5", fill: theme.sky }, marks)
+}
+
+fn draw_solution(puzzle: Puzzle, theme: Theme) -> List<Html> {
+  var decoys = List<Html>(), answers = List<Html>(), badges = List<Html>()
+  var taken = copy puzzle.stars
+  for index, hidden in puzzle.sky.hidden {
+    color = theme.accent(index)
+    for decoy in hidden.decoys { decoys.push(draw_decoy(decoy, hidden, color)) }
+    answers.push(draw_answer(hidden, color))
+
+    spot = badge_spot(hidden, taken)
+    taken.push(spot)
+    badges.push(ink.badge(on_page(spot), index, theme))
+  }
+
+  decoys + answers + badges
+}
+
+fn draw_answer(hidden: Hidden, color: Str) -> Html {
+  stars = hidden.answer.stars.map(on_page)
+  marks = ink.stick_figure(stars, hidden.pattern.lines) + stars.map(star => ink.ring(star, 9))
+  ink.group("answer", Pen { color, width: "3" }, marks)
+}
+
+// A small ring marks the empty place, on a line from the stray star.
+fn draw_decoy(decoy: Decoy, hidden: Hidden, color: Str) -> Html {
+  stars = decoy.figure.stars.map(on_page)
+  place = on_page(decoy.figure.pose.place(hidden.pattern.stars[decoy.stray]))
+  Html.join([
+    ink.group("decoy", Pen { color, dashes: "2 5" }, ink.stick_figure(stars, hidden.pattern.lines)),
+    ink.group("miss", Pen { color }, [ink.line(stars[decoy.stray], place), ink.ring(place, 5)]),
+  ])
+}
+
+// Returns the clearest spot that's just beyond one of the answer's anchors. None of the answer's
+// own lines can be there.
+fn badge_spot(hidden: Hidden, taken: [Point]) -> Point {
+  head = hidden.answer.stars[hidden.pattern.head]
+  tail = hidden.answer.stars[hidden.pattern.tail]
+  var spots = List<Point>()
+  for (anchor, other) in [(head, tail), (tail, head)] {
+    outward = F64(anchor.y - other.y).atan2(F64(anchor.x - other.x))
+    for swing in [0.0, -0.6, 0.6, -1.2, 1.2] {
+      spots.push(anchor.plus(Point.polar(29.0, outward + swing)))
+    }
+  }
+
+  spots.max_by(spot => squared_clearance(spot, taken)) else panic("there are ten spots")
+}
+
+fn squared_clearance(spot: Point, taken: [Point]) -> Int {
+  taken.map(other => spot.squared_distance(other)).min() else panic("the answer's stars are there")
+}

@@ -1,0 +1,81 @@
+// Colors, and the SVG marks that the pictures are made of. Here y grows downward, as on a page.
+import markup
+import ./pattern { Line }
+import ./point { Point }
+
+pub table Theme | page: Str | sky: Str  | star: Str | text: Str | faint: Str | frame: Str {
+  night         | "#070b18" | "#101a38" | "#fff8e7" | "#e9edf8" | "#a3b0d0"  | "#41527f"
+  paper         | "#ffffff" | "#ffffff" | "#111111" | "#111111" | "#555555"  | "#999999"
+}
+
+const night_accents: List<Text> = ["#ffc857", "#5fd4e8", "#ff8fb1", "#9be584", "#bfa2ff", "#ff9c5f"]
+const paper_accents: List<Text> = ["#b26a00", "#00758f", "#c2255c", "#2b7a1f", "#6741d9", "#8a3b12"]
+
+// The color of the pattern at this position on the sheet.
+pub fn Theme.accent(self, index: Size) -> Text {
+  match self {
+    :night => night_accents[index % night_accents.size]
+    :paper => paper_accents[index % paper_accents.size]
+  }
+}
+
+pub table Brightness | radius: Str {
+  dim                | "2.6"
+  modest             | "3.1"
+  middling           | "3.6"
+  bright             | "6"
+}
+
+pub fn star(at: Point, brightness: Brightness, theme: Theme) -> Html {
+  dot: Html = """
+    <circle class="star" cx="{at.x}" cy="{at.y}" r="{brightness.radius}" fill="{theme.star}"/>\n
+    """
+  if brightness is not :bright { return dot }
+
+  """
+    <path d="M{at.x} {at.y - 13}l3 10 10 3-10 3-3 10-3-10-10-3 10-3z" fill="{theme.star}"/>{dot}
+    """
+}
+
+// Rings and lines take their color and width from the group that they're in.
+pub fn ring(at: Point, radius: Int) -> Html {
+  """
+    <circle cx="{at.x}" cy="{at.y}" r="{radius}"/>\n
+    """
+}
+
+pub fn line(from: Point, to: Point) -> Html {
+  """
+    <line x1="{from.x}" y1="{from.y}" x2="{to.x}" y2="{to.y}"/>\n
+    """
+}
+
+pub fn stick_figure(stars: [Point], lines: [Line]) -> List<Html> {
+  lines.map(each => line(stars[each.from], stars[each.to]))
+}
+
+pub data Pen { color: Text, width: Text = "1", dashes: Text = "none", fill: Text = "none" }
+
+pub fn group(class: Str, pen: Pen, marks: [Html]) -> Html {
+  """
+    <g class="{class}" fill="{pen.fill}" stroke="{pen.color}" stroke-width="{pen.width}"
+     stroke-dasharray="{pen.dashes}">\n{marks}</g>\n
+    """
+}
+
+pub type Align = start | middle | end
+
+pub fn label(text: Str, at: Point, size: Int, color: Str, align: Align = :start) -> Html {
+  """
+    <text x="{at.x}" y="{at.y}" font-size="{size}" fill="{color}"
+     text-anchor="{align.name}">{text}</text>\n
+    """
+}
+
+pub const badge_radius = 13
+
+// A pattern's number in its color, which ties its card to its place in the key.
+pub fn badge(at: Point, index: Size, theme: Theme) -> Html {
+  number = label("{index + 1}", at.plus(Point(0, 6)), 17, theme.page, :middle)
+  group("badge", Pen { color: "none", fill: theme.accent(index) }, [ring(at, badge_radius), number])
+}
