@@ -1,0 +1,146 @@
+// Lays out a whole page: the chart, with the patterns and the instructions alongside.
+import markup
+import ./chart { View }
+import ./ink { Pen, Theme, label }
+import ./pattern { Pattern }
+import ./point { Point }
+import ./puzzle { Puzzle }
+import ./rules { Rules }
+
+// The page has the shape of an A4 sheet on its side.
+const page = Point(1700, 1200)
+
+data Area { corner: Point, width: Int, height: Int }
+
+const panel = Area { corner: Point(1160, 135), width: 500, height: 810 }
+const card_gap = 12
+
+pub fn svg(puzzle: Puzzle, view: View, seed: u64, theme: Theme) -> Text {
+  title = match view {
+    :sky => "Find the Hidden Constellation"
+    :key => "The Key"
+  }
+
+  sheet: Html = """
+    <svg xmlns="http://www.w3.org/2000/svg" viewBox="0 0 {page.x} {page.y}"
+     font-family="Georgia, 'Times New Roman', serif" stroke-linecap="round">
+    <title>{title}, no. {seed}</title>
+    <rect width="{page.x}" height="{page.y}" fill="{theme.page}"/>
+    {label(title, Point(panel.corner.x, 72), 37, theme.text)}
+    {label("Sky no. {seed} · {puzzle.stars.size} stars", Point(panel.corner.x, 108), 20, theme.faint)}
+    {chart.draw(puzzle, view, theme)}
+    {draw_ruler(puzzle.rules, theme)}
+    {draw_cards(puzzle.sky.hidden.map(hidden => hidden.pattern), theme)}
+    {draw_notes(notes(puzzle, view), theme)}
+    </svg>\n
+    """
+  sheet.xml()
+}
+
+fn notes(puzzle: Puzzle, view: View) -> List<Text> {
+  rules = puzzle.rules
+  decoys = puzzle.sky.hidden.sum(hidden => hidden.decoys.size)
+  var lines = List<Text>()
+  match view {
+    :sky => {
+      lines.push("Each pattern is in the sky exactly once. It may be turned")
+      lines.push("and resized, but it is never mirrored.")
+      lines.push("Start with its two bright stars, which are bright in the sky too.")
+      lines.push(
+        "Its size, the distance between them, is from {rules.min_size} to {rules.max_size}."
+      )
+      lines.push("A star is in place if it is within {rules.tolerance} of where it belongs.")
+      if decoys > 0 {
+        lines.push("Beware of {decoys.with_noun("decoy", "decoys")}! A decoy has one star that is")
+        lines.push("out of place by more than {rules.miss}.")
+      }
+    }
+    :key => {
+      lines.push("Solid lines join the real constellations.")
+      if decoys > 0 {
+        lines.push("Dotted lines join the decoys. A small empty ring shows")
+        lines.push("where each decoy's stray star should have been.")
+      }
+    }
+  }
+
+  lines
+}
+
+fn draw_notes(lines: [Text], theme: Theme) -> List<Html> {
+  first = panel.corner.plus(Point(0, panel.height + 32))
+  List.filled_by(lines.size, i => label(lines[i], first.plus(Point(0, 29 * i)), 18, theme.text))
+}
+
+// Shows the stated sizes at the chart's own scale.
+fn draw_ruler(rules: Rules, theme: Theme) -> Html {
+  var parts = List<Html>()
+  for (name, length, y) in [("smallest", rules.min_size, 1132), ("largest", rules.max_size, 1162)] {
+    left = Point(165, y)
+    right = left.plus(Point(length, 0))
+    ticks = [left, right].map(end => ink.line(end.minus(Point(0, 6)), end.plus(Point(0, 6))))
+    parts.push(label("{name} {length}", left.plus(Point(-14, 6)), 18, theme.faint, :end))
+    parts.push(
+      ink.group("ruler", Pen { color: theme.faint, width: "2" }, ticks + [ink.line(left, right)])
+    )
+  }
+
+  Html.join(parts)
+}
+
+fn draw_cards(patterns: [Pattern], theme: Theme) -> List<Html> {
+  List.filled_by(patterns.size, i => draw_card(patterns[i], i, card_area(i, patterns.size), theme))
+}
+
+fn card_area(index: Size, count: Size) -> Area {
+  var columns = 1
+  while count.ceil_div(columns) > columns * 3 / 2 + 2 { columns += 1 }
+  width = (panel.width + card_gap) / columns
+  height = panel.height / count.ceil_div(columns)
+  corner = panel.corner.plus(Point(index % columns * width, index / columns * height))
+  Area { corner, width: width - card_gap, height: height - card_gap }
+}
+
+// A card that's too small for its marks is drawn larger, and then shrunk as a whole.
+fn draw_card(pattern: Pattern, index: Size, area: Area, theme: Theme) -> Html {
+  side = min(area.width, area.height)
+  width = area.width * max(side, 220) / side
+  height = area.height * max(side, 220) / side
+
+  stars = fit(pattern.stars, Area { corner: Point(26, 66), width: width - 52, height: height - 90 })
+  marks = List.filled_by(stars.size, i => {
+    ink.star(
+      stars[i],
+      if i == pattern.head or i == pattern.tail { :bright } else { :middling },
+      theme,
+    )
+  })
+
+  font_size = ((width - 60) * 9 / (5 * pattern.name.char_count() + 1)).clamp(6, 22)
+  """
+    <svg class="card" x="{area.corner.x}" y="{area.corner.y}" width="{area.width}"
+     height="{area.height}" viewBox="-1 -1 {width + 2} {height + 2}">
+    <rect width="{width}" height="{height}" rx="12" fill="{theme.sky}" stroke="{theme.frame}"/>
+    {ink.badge(Point(27, 27), index, theme)}
+    {label(pattern.name, Point(49, 34), font_size, theme.text)}
+    {ink.group("lines", Pen { color: theme.accent(index), width: "2" }, ink.stick_figure(stars, pattern.lines))}
+    {marks}</svg>\n
+    """
+}
+
+// Scales a pattern's stars to fill the area, keeping their shape and which way is up.
+fn fit(stars: [Point], area: Area) -> List<Point> {
+  var low = stars[0], high = stars[0]
+  for star in stars {
+    low = Point(min(low.x, star.x), min(low.y, star.y))
+    high = Point(max(high.x, star.x), max(high.y, star.y))
+  }
+
+  shrink = max(F64(high.x - low.x) / F64(area.width), F64(high.y - low.y) / F64(area.height))
+  middle = area.corner.plus(Point(area.width / 2, area.height / 2))
+  stars.map(star => {
+    x = F64(star.x) - F64(low.x + high.x) / 2.0
+    y = F64(star.y) - F64(low.y + high.y) / 2.0
+    middle.plus(Point.rounded(x / shrink, -y / shrink))
+  })
+}

@@ -1,0 +1,42 @@
+import ./rules { usual_rules }
+import ./samples { hidden_kite, kite, points }
+import ./sky { Hidden, Sky }
+
+fn sheet_for(name: Str, view: View) -> Text {
+  pattern = Pattern(name, kite().stars, []) else panic("it's valid")
+  puzzle = Puzzle(Sky { hidden: [Hidden { ..hidden_kite(), pattern }] }, usual_rules)
+  svg(puzzle else panic("it's fair"), view, 42, :night)
+}
+
+test "the sheet states the seed, the sizes and the tolerance" {
+  sheet = sheet_for("Kite", :sky)
+  expect sheet.contains(each("Sky no. 42 · 4 stars", "from 160 to 320", "within 4 of", ">Kite<"))
+}
+
+test "a sheet with no decoys doesn't mention them" {
+  expect not sheet_for("Kite", each(View.all)).contains("decoy")
+}
+
+test "a name can't add markup, or a character that XML forbids" {
+  sheet = sheet_for("<b>Cats & dogs\u{1}", :sky)
+  expect sheet.contains("Cats &amp; dogs\u{fffd}") and not sheet.contains("<b>")
+}
+
+test "a card keeps the pattern's shape, the right way up" {
+  area = Area { corner: Point(10, 10), width: 100, height: 100 }
+  expect fit(points([(0, 0), (2, 0), (0, 1)]), area) == points([(10, 85), (110, 85), (10, 35)])
+  expect fit(points([(0, 0), (0, 1), (0, 4)]), area) == points([(60, 110), (60, 85), (60, 10)])
+}
+
+test "cards stay in the panel and don't overlap" {
+  count = each(1, 2, 3, 4, 7, 11, 40, 300)
+  areas = List.filled_by(count, i => card_area(i, count))
+  for i, area in areas {
+    expect area.width > 0 and area.corner.x + area.width <= panel.corner.x + panel.width
+    expect area.height > 0 and area.corner.y + area.height <= panel.corner.y + panel.height
+    for earlier in areas[..i] {
+      expect earlier.corner.x + earlier.width < area.corner.x
+        or earlier.corner.y + earlier.height < area.corner.y
+    }
+  }
+}
