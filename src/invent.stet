@@ -20,7 +20,7 @@ const nouns: List<Text> = [
   "Badger", "Umbrella", "Wren", "Spindle", "Hare", "Canoe", "Beetle", "Anvil", "Eel", "Thistle",
 ]
 
-pub type StarCount = Size where it >= min_stars
+pub type StarCount = Int where it >= min_stars
 
 // Every new shape looked too much like an earlier pattern.
 pub data OutOfShapes { invented: Int }

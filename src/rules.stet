@@ -24,3 +24,8 @@ pub fn Rules.matching(self) -> Matching {
 pub fn Rules.lenient_matching(self) -> Matching {
   Matching { min_size: 0, max_size: sky_width, tolerance: 2 * @tolerance }
 }
+
+// Each star needs a disc as wide as the gap, and this many discs have all the area that there is.
+pub fn Rules.most_stars_in_a_pattern(self) -> Int {
+  (@max_size + star_gap).pow(2) / star_gap.pow(2)
+}

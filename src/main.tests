@@ -1,0 +1,93 @@
+// These tests run the real main on a simulated machine.
+import server/scenarios { CommandResult, read_file, run_command }
+
+const kite = "Kite: 0,0 14,7 20,0 12,-5 0,0\n"
+
+fn with_tool(scene: fn()) {
+  twice = kite + "Another {kite}"
+  short = kite + "Pair: 0,0 1,1"
+  files: List<(Str, [u8])> = [
+    ("kite.txt", kite),
+    ("key.svg", kite),
+    ("twice.txt", twice),
+    ("short.txt", short),
+    ("empty.txt", "# Nothing yet"),
+  ]
+  scenarios.run(main, autostart: false, files: files, scene)
+}
+
+fn saved(path: Str) -> Text { read_file(path) else panic("it wasn't saved") }
+
+test "saves a sky and a key for a supplied pattern" with scenarios {
+  with_tool(() => {
+    stdout = """
+      Seed 5: hid 1 pattern and 2 decoys among 12 stars.
+      Removed 0 stars to break up accidental copies.
+      Saved sky.svg and key.svg in new/night\n
+      """
+    expect run_command("kite.txt -o new/night --seed 5 --field 0") == CommandResult { stdout }
+    expect saved("new/night/sky.svg").count(`class="answer"`) == 0
+    expect saved("new/night/key.svg").count(`class="answer"`) == 1
+    expect saved("new/night/key.svg").count(`class="decoy"`) == 2
+  })
+}
+
+test "invents patterns, alone or beside supplied ones" with scenarios {
+  (arguments, cards) = each(("", 3), ("--invent 1", 1), ("kite.txt --invent 1", 2))
+  with_tool(() => {
+    expect run_command("-o out --seed 1 {arguments}").exit_code == 0
+    expect saved("out/sky.svg").count(`class="card"`) == cards
+  })
+}
+
+test "the printed seed makes the same puzzle again" with scenarios {
+  with_tool(() => {
+    first = run_command("-o first")
+    seed = first.stdout.cut(':').0.trim_prefix("Seed ")
+    expect run_command("-o again --seed {seed}").exit_code == 0
+    expect saved("again/sky.svg") == saved("first/sky.svg")
+    expect saved("again/key.svg") == saved("first/key.svg")
+  })
+}
+
+test "a refusal gives its reason, and saves nothing" with scenarios {
+  (arguments, exit_code, reason) = each(
+    ("missing.txt", 2, "missing.txt: no such file"),
+    ("short.txt", 2, "short.txt, line 2: a pattern needs at least three different stars"),
+    ("empty.txt", 2, "empty.txt has no patterns"),
+    ("--invent 0", 2, "there's nothing to hide"),
+    ("--stars 2", 2, "--stars"),
+    ("--tolerance 0", 2, "--tolerance"),
+    ("--max-size 1001", 2, "--max-size"),
+    ("--min-size 320", 2, "--min-size has to be less than --max-size"),
+    ("--tolerance 6", 2, "--miss has to be at least 6 times --tolerance"),
+    ("--tolerance 1 --miss 15", 2, "--miss has to be at least {star_gap}"),
+    ("--stars 1000000", 1, "1000000 stars can't be kept apart"),
+    ("--stars 3 --invent 500", 1, "ran out of different shapes"),
+    ("kite.txt --min-size 10 --max-size 20", 1, "found no place for Kite"),
+    ("kite.txt --miss 400", 1, "found no place for a decoy that clearly misses Kite"),
+    ("twice.txt", 1, "every place tried for Kite made an extra copy of Another Kite"),
+    ("--stars 3 --invent 1 --field 500", 1, "field stars fit without"),
+  )
+  with_tool(() => {
+    outcome = run_command("-o out --seed 1 {arguments}")
+    expect outcome.exit_code == exit_code and outcome.stdout == ""
+    expect outcome.stderr.contains(reason)
+    expect read_file("out/sky.svg") is none and read_file("out/key.svg") is none
+  })
+}
+
+test "the file of patterns is never overwritten" with scenarios {
+  with_tool(() => {
+    expect run_command("key.svg -o . --seed 1")
+      == CommandResult { exit_code: 2, stderr: "constellation: saving would overwrite key.svg\n" }
+    expect saved("key.svg") == kite
+  })
+}
+
+test "a folder that can't be made is reported" with scenarios {
+  with_tool(() => {
+    outcome = run_command("-o kite.txt --seed 1")
+    expect outcome.exit_code == 3 and outcome.stdout == ""
+  })
+}
