@@ -4,7 +4,7 @@ import random { Rng }
 import ./pattern { Line, Pattern, min_stars }
 import ./point { Point }
 import ./pose { Pose }
-import ./rules { Rules }
+import ./rules { Rules, star_gap }
 import ./search { lookalikes }
 
 const radius = 1000.0
@@ -22,7 +22,7 @@ const nouns: List<Text> = [
 
 pub type StarCount = Int where it >= min_stars
 
-// Every new shape looked too much like an earlier pattern.
+// Every new shape was too crowded for the stated sizes, or too much like an earlier pattern.
 pub data OutOfShapes { invented: Int }
 
 // Adds `count` patterns, which differ in name and shape from each other and from those given.
@@ -63,18 +63,31 @@ fn fresh_pattern(
 ) -> Pattern? {
   for _ in 0..max_drafts {
     stars = scatter(count, edit rng)
-    draft = Pattern(name, stars, stick_figure(stars)) else panic("scattered stars are all apart")
-    if not taken.any(other => contains(draft, other, rules) or contains(other, draft, rules)) {
-      return draft
+    draft = Pattern(name, stars, []) else panic("scattered stars are all apart")
+    if smallest_size(draft, rules) >= F64(rules.max_size) { continue }
+    if taken.any(other => contains(draft, other, rules) or contains(other, draft, rules)) {
+      continue
     }
+
+    return Pattern(name, stars, stick_figure(stars))
   }
 
   none
 }
 
+// Returns the smallest size, from the stated one up, at which the pattern's stars keep their gap.
+fn smallest_size(pattern: Pattern, rules: Rules) -> F64 {
+  var closest = pattern.squared_size()
+  for i, star in pattern.stars {
+    for other in pattern.stars[..i] { closest = min(closest, star.squared_distance(other)) }
+  }
+
+  max(F64(rules.min_size), F64(star_gap) * (F64(pattern.squared_size()) / F64(closest)).sqrt())
+}
+
 // Shapes are hardest to tell apart at the smallest size, so that's where they're compared.
 fn contains(whole: Pattern, part: Pattern, rules: Rules) -> Bool {
-  pose = Pose(whole, Point(0, 0), F64(rules.min_size), 0.0)
+  pose = Pose(whole, Point(0, 0), smallest_size(whole, rules), 0.0)
   not lookalikes(whole.stars.map(own => pose.place(own)), part, rules.matching()).is_empty()
 }
 

@@ -43,3 +43,7 @@ test "triangles stay different until there are no more" {
 
   expect invented(200, 3, 1) fails OutOfShapes { .. }
 }
+
+test "a shape whose stars would blur together at every stated size isn't offered" {
+  expect invented(1, 150, 1) fails OutOfShapes { invented: 0 }
+}

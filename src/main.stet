@@ -8,7 +8,7 @@ import ./invent { StarCount }
 import ./maker { Made, Obstacle, Order }
 import ./pattern { Pattern }
 import ./pattern_file
-import ./rules { Length, Rules, star_gap, usual_rules }
+import ./rules { Length, Rules, max_stars, star_gap, usual_rules }
 import ./sheet
 
 // Hides star patterns in a sky of near misses, and saves sky.svg and key.svg.
@@ -87,16 +87,15 @@ fn make(options: Options, take patterns: List<Pattern>, seed: u64) -> Made uses 
     fail Failure.bad_input("there's nothing to hide: name a file of patterns, or raise --invent")
   }
 
-  if count > 0 and options.stars > rules.most_stars_in_a_pattern() {
-    fail Failure.impossible(
-      "{options.stars} stars can't be kept apart in a pattern of size {max_size}"
-    )
+  if count > max_stars / options.stars {
+    fail Failure.impossible("the sky can't hold that many stars: lower --invent or --stars")
   }
 
   var rng = random.new(seed)
   invent.add_patterns(edit patterns, count, options.stars, rules, edit rng) catch e {
     fail Failure.impossible(
-      "ran out of different shapes after inventing {e.invented}: invent fewer, or change --stars"
+      "could invent only {e.invented} of {count} shapes that differ and fit the sizes: "
+        + "try fewer, a different --stars or larger sizes"
     )
   }
 

@@ -62,8 +62,9 @@ test "a refusal gives its reason, and saves nothing" with scenarios {
     ("--min-size 320", 2, "--min-size has to be less than --max-size"),
     ("--tolerance 6", 2, "--miss has to be at least 6 times --tolerance"),
     ("--tolerance 1 --miss 15", 2, "--miss has to be at least {star_gap}"),
-    ("--stars 1000000", 1, "1000000 stars can't be kept apart"),
-    ("--stars 3 --invent 500", 1, "ran out of different shapes"),
+    ("--stars 1000000", 1, "the sky can't hold that many stars"),
+    ("--invent 99999999999", 1, "the sky can't hold that many stars"),
+    ("--stars 3 --invent 500", 1, "of 500 shapes that differ and fit the sizes"),
     ("kite.txt --min-size 10 --max-size 20", 1, "found no place for Kite"),
     ("kite.txt --miss 400", 1, "found no place for a decoy that clearly misses Kite"),
     ("twice.txt", 1, "every place tried for Kite made an extra copy of Another Kite"),

@@ -8,6 +8,9 @@ pub const sky_width = 2 * sky_radius
 // Stars are kept more than this far apart, so that no two of them blur into one.
 pub const star_gap = 16
 
+// No sky has more stars than this, since each takes up a disc that's as wide as the gap.
+pub const max_stars = (sky_width + star_gap).pow(2) / star_gap.pow(2)
+
 pub type Length = Int where 1 <= it <= sky_width
 
 // `miss` is the distance that a decoy's stray star has to exceed.
@@ -23,9 +26,4 @@ pub fn Rules.matching(self) -> Matching {
 // it. A decoy therefore has to fail this much kinder test too.
 pub fn Rules.lenient_matching(self) -> Matching {
   Matching { min_size: 0, max_size: sky_width, tolerance: 2 * @tolerance }
-}
-
-// Each star needs a disc as wide as the gap, and this many discs have all the area that there is.
-pub fn Rules.most_stars_in_a_pattern(self) -> Int {
-  (@max_size + star_gap).pow(2) / star_gap.pow(2)
 }
