@@ -75,8 +75,8 @@ fn draw_solution(puzzle: Puzzle, theme: Theme) -> List<Html> {
 
 fn draw_answer(hidden: Hidden, color: Str) -> Html {
   stars = hidden.answer.stars.map(on_page)
-  marks = ink.stick_figure(stars, hidden.pattern.lines) + stars.map(star => ink.ring(star, 9))
-  ink.group("answer", Pen { color, width: "3" }, marks)
+  marks = ink.stick_figure(stars, hidden.pattern.lines) + stars.map(star => ink.ring(star, 12))
+  ink.group("answer", Pen { color, width: "2.5" }, marks)
 }
 
 // A small ring marks the empty place, on a line from the stray star.
@@ -98,13 +98,9 @@ fn badge_spot(hidden: Hidden, taken: [Point]) -> Point {
   for (anchor, other) in [(head, tail), (tail, head)] {
     outward = F64(anchor.y - other.y).atan2(F64(anchor.x - other.x))
     for swing in [0.0, -0.6, 0.6, -1.2, 1.2] {
-      spots.push(anchor.plus(Point.polar(29.0, outward + swing)))
+      spots.push(anchor.plus(Point.polar(31.0, outward + swing)))
     }
   }
 
-  spots.max_by(spot => squared_clearance(spot, taken)) else panic("there are ten spots")
-}
-
-fn squared_clearance(spot: Point, taken: [Point]) -> Int {
-  taken.map(other => spot.squared_distance(other)).min() else panic("the answer's stars are there")
+  spots.max_by(spot => spot.squared_clearance(taken)) else panic("there are ten spots")
 }

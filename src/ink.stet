@@ -23,7 +23,7 @@ pub table Brightness | radius: Str {
   dim                | "2.6"
   modest             | "3.1"
   middling           | "3.6"
-  bright             | "6"
+  bright             | "5"
 }
 
 pub fn star(at: Point, brightness: Brightness, theme: Theme) -> Html {
@@ -33,7 +33,7 @@ pub fn star(at: Point, brightness: Brightness, theme: Theme) -> Html {
   if brightness is not :bright { return dot }
 
   """
-    <path d="M{at.x} {at.y - 13}l3 10 10 3-10 3-3 10-3-10-10-3 10-3z" fill="{theme.star}"/>{dot}
+    <path d="M{at.x} {at.y - 11}l3 8 8 3-8 3-3 8-3-8-8-3 8-3z" fill="{theme.star}"/>{dot}
     """
 }
 

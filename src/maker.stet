@@ -14,6 +14,10 @@ import ./sky { Decoy, Hidden, Sky }
 const max_placings = 20_000
 const max_clashes = 200
 
+// An answer tries to keep this far from the others, so that the key isn't a tangle. It settles for
+// less as its tries go by.
+const elbow_room = 135
+
 // The field grows by this many tries at a time, until so many rounds in a row have added nothing.
 const stars_per_round = 40
 const max_idle_rounds = 25
@@ -47,9 +51,12 @@ pub fn make(order: Order, take rng: Rng) -> Made uses nothing {
 // An accident among planted stars couldn't be broken up, so a place that makes one is passed over.
 fn Maker.plant_answer(edit self, pattern: Pattern, waiting: [Pattern]) {
   var clashes = 0
-  for _ in 0..max_placings {
+  for placing in 0..max_placings {
     answer = @random_figure(pattern) else continue
-    if not has_room(answer.stars, @sky.stars()) { continue }
+    others = @sky.stars()
+    if not has_room(answer.stars, others) { continue }
+    room = max(elbow_room - placing / 4, 0)
+    if not answer.stars.all(star => star.is_clear_of(others, room)) { continue }
 
     var sky = @sky
     sky.hidden.push(Hidden { pattern, answer })
@@ -137,18 +144,37 @@ fn Maker.fill_field(edit self, wanted: Size) -> Int {
   var removed = 0, idle_rounds = 0
   while @sky.field.size < wanted {
     size_before = @sky.field.size
+
+    // After a round that added nothing, look everywhere, and try more stars than are needed.
+    is_stuck = idle_rounds > 0
     for _ in 0..stars_per_round {
-      star = Point.random(edit @rng, F64(sky_radius))
-      if has_room([star], @sky.stars()) and not @spoils_decoy(star) { @sky.field.push(star) }
-      if @sky.field.size == wanted { break }
+      others = @sky.stars()
+      star = if is_stuck { any_spot(edit @rng) } else { open_spot(others, edit @rng) }
+      if has_room([star], others) and not @spoils_decoy(star) { @sky.field.push(star) }
+      if @sky.field.size == wanted and not is_stuck { break }
     }
 
     removed += @sky.break_up_accidents(@rules.matching())
+    @sky.field.truncate(wanted)
     idle_rounds = if @sky.field.size > size_before { 0 } else { idle_rounds + 1 }
     if idle_rounds == max_idle_rounds { fail Obstacle.field_is_full(@sky.field.size) }
   }
 
   removed
+}
+
+fn any_spot(edit rng: Rng) -> Point { Point.random(edit rng, F64(sky_radius)) }
+
+// Takes the emptiest of three random spots. In a purely random field, the planted stars would stand
+// out as clumps.
+fn open_spot(others: [Point], edit rng: Rng) -> Point {
+  var best = any_spot(edit rng)
+  for _ in 1..3 {
+    spot = any_spot(edit rng)
+    if spot.squared_clearance(others) > best.squared_clearance(others) { best = spot }
+  }
+
+  best
 }
 
 // Whether the new stars are all inside the sky, and clear of each other and of the others.

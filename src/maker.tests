@@ -19,6 +19,14 @@ test "the sky has what was ordered, with every star inside it and clear of the r
   }
 }
 
+test "answers keep away from each other when there's room" {
+  hidden = make(usual_order(), random.new(each(0..20))).puzzle.sky.hidden
+  for i, later in hidden {
+    others = hidden[..i].flat_map(earlier => earlier.answer.stars)
+    expect later.answer.stars.all(star => star.is_clear_of(others, 110))
+  }
+}
+
 test "the seed decides the puzzle" {
   first = make(usual_order(), random.new(1))
   expect make(usual_order(), random.new(1)) == first

@@ -97,6 +97,11 @@ pub fn Point.is_clear_of(self, others: [Point], distance: Size) -> Bool {
   not others.any(other => @is_within(other, distance))
 }
 
+// The squared distance to the nearest of the others, or the largest Int if there are none.
+pub fn Point.squared_clearance(self, others: [Point]) -> Int {
+  others.map(other => @squared_distance(other)).min() else Int.max_value()
+}
+
 pub fn Point.has_length_in(self, shortest: Size, longest: Size) -> Bool {
   claim result == (vector(self).is_at_least(shortest) and vector(self).is_at_most(longest))
 
