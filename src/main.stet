@@ -129,6 +129,9 @@ fn save(options: Options, sky: Str, key: Str) {
     fail Failure.bad_input("saving would overwrite {file.text()}")
   }
 
+  // Two runs take turns, so that one's sky can't end up with the other's key.
+  _lock = io.lock("{folder}/")
+
   // The old key goes first, so that a run that's cut short can't leave it beside the new sky.
   io.remove(key_path)
   io.save(sky_path, sky)

@@ -1,5 +1,5 @@
 // These tests run the real main on a simulated machine.
-import server/scenarios { CommandResult, read_file, run_command }
+import server/scenarios { CommandResult, check_concurrent, read_file, run_command }
 
 const kite = "Kite: 0,0 14,7 20,0 12,-5 0,0\n"
 
@@ -91,4 +91,12 @@ test "a folder that can't be made is reported" with scenarios {
     outcome = run_command("-o kite.txt --seed 1")
     expect outcome.exit_code == 3 and outcome.stdout == ""
   })
+}
+
+test "two runs that save in one folder leave a sky and a key that belong together" (
+  is_swapped: Bool,
+) with scenarios {
+  (first, second) = if is_swapped { (2, 1) } else { (1, 2) }
+  small = "kite.txt -o out --decoys 0 --field 0"
+  with_tool(() => check_concurrent("{small} --seed {first}", "{small} --seed {second}"))
 }
