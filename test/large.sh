@@ -1,0 +1,17 @@
+#!/bin/sh
+# Runs the built program on skies that are far busier than anyone could search.
+set -e
+
+"$PROGRAM" -o dense --seed 1 --stars 8 --tolerance 1 --field 1000
+test "$(sed -n '/id="stars"/,/<\/g>/p' dense/sky.svg | grep -c 'class="star"')" = 1072
+
+"$PROGRAM" -o many --seed 1 --invent 40 --stars 7 --tolerance 1 --decoys 0
+test "$(grep -c 'class="answer"' many/key.svg)" = 40
+
+# An endless order has to stop once the sky is full.
+for option in --field --decoys --invent; do
+  code=0
+  "$PROGRAM" -o full --seed 1 --stars 4 "$option" 99999999999 || code=$?
+  test "$code" = 1
+  test ! -e full
+done
