@@ -51,7 +51,6 @@ pub proof fn sum_is_at_most(a: Vector, a_length: Int, b: Vector, b_length: Int) 
   product_grows(a.squared_length(), b.squared_length(), a_length * a_length, b_length * b_length)
   prove dot * dot <= (a_length * b_length) * (a_length * b_length)
   prove dot <= a_length * b_length by { squares_keep_order(dot, a_length * b_length) }
-  prove a.plus(b).squared_length() == a.squared_length() + 2 * dot + b.squared_length()
 }
 
 pub proof fn difference_is_at_most(a: Vector, a_length: Int, b: Vector, b_length: Int) {
@@ -59,7 +58,6 @@ pub proof fn difference_is_at_most(a: Vector, a_length: Int, b: Vector, b_length
   claim a.minus(b).is_at_most(a_length + b_length)
 
   sum_is_at_most(a, a_length, b.scaled(-1), b_length)
-  prove a.minus(b) == a.plus(b.scaled(-1))
 }
 
 pub proof fn lengths_multiply(a: Vector, b: Vector) {
@@ -70,17 +68,4 @@ pub proof fn scaling_keeps_bounds(a: Vector, length: Int, factor: Int) {
   require factor > 0
   claim a.scaled(factor).is_at_most(length * factor) == a.is_at_most(length)
   claim a.scaled(factor).is_at_least(length * factor) == a.is_at_least(length)
-
-  prove a.scaled(factor).squared_length() == a.squared_length() * (factor * factor)
-
-  scaling_keeps_order(a.squared_length(), length * length, factor * factor)
-  scaling_keeps_order(length * length, a.squared_length(), factor * factor)
-}
-
-pub proof fn halves_are_at_most(a: Vector, length: Int) {
-  require -length <= 2 * a.x <= length, -length <= 2 * a.y <= length
-  claim a.is_at_most(length)
-
-  mul_nonnegative(length - 2 * a.x, length + 2 * a.x)
-  mul_nonnegative(length - 2 * a.y, length + 2 * a.y)
 }

@@ -41,15 +41,9 @@ fn farthest_pair(stars: [Point]) -> (Size, Size) {
 
   var head: Size = 0, tail: Size = 0, longest = 0
   for i, first in stars {
-    invariant head < stars.size and tail < stars.size
     invariant longest == between(stars[head], stars[tail]).squared_length()
-    invariant every a in stars[..i] {
-      every b in stars { between(a, b).squared_length() <= longest }
-    }
 
     for j, second in stars {
-      invariant head < stars.size and tail < stars.size
-      invariant longest == between(stars[head], stars[tail]).squared_length()
       invariant every a in stars[..i] {
         every b in stars { between(a, b).squared_length() <= longest }
       }

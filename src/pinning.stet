@@ -41,12 +41,10 @@ pub proof fn size_is_close(
   tail_error = error(pose, own_tail, tail)
   seen = between(head, tail).scaled(pose.divisor)
   difference_is_at_most(head_error, most, tail_error, most)
-  difference_is_at_most(tail_error, most, head_error, most)
 
   if span.is_at_most(size * pose.divisor) {
     prove seen == span.plus(head_error.minus(tail_error))
     sum_is_at_most(span, size * pose.divisor, head_error.minus(tail_error), 2 * most)
-    prove size * pose.divisor + 2 * most == (size + 2 * tolerance) * pose.divisor
     scaling_keeps_bounds(between(head, tail), size + 2 * tolerance, pose.divisor)
   }
 
@@ -55,7 +53,6 @@ pub proof fn size_is_close(
     prove span == seen.plus(tail_error.minus(head_error))
     scaling_keeps_bounds(between(head, tail), shortest, pose.divisor)
     sum_is_at_most(seen, shortest * pose.divisor, tail_error.minus(head_error), 2 * most)
-    prove shortest * pose.divisor + 2 * most == size * pose.divisor
   }
 }
 
@@ -147,8 +144,6 @@ proof fn pinning_error_is_three_shares(pose: Pose, own: Triangle, seen: Triangle
     error(pose, own.tail, seen.tail),
     error(pose, own.star, seen.star),
   )
-  prove between(own.tail, own.star) == offset.minus(span)
-  prove between(own.star, own.head) == offset.scaled(-1)
 }
 
 // This is why the anchors have to be the farthest pair: no side is longer, so no error is
@@ -161,8 +156,6 @@ proof fn share_is_at_most(off: Vector, most: Int, side: Vector, span: Vector) {
   lengths_multiply(off, side)
   lengths_multiply(off.times(side), span.mirrored())
   prove span.mirrored().squared_length() == size
-  product_grows(off.squared_length(), side.squared_length(), most * most, size)
-  mul_monotonic(off.times(side).squared_length(), most * most * size, size)
 }
 
 proof fn pinning_error_is_small(pose: Pose, own: Triangle, seen: Triangle, tolerance: Int) {
@@ -174,8 +167,14 @@ proof fn pinning_error_is_small(pose: Pose, own: Triangle, seen: Triangle, toler
   star_error = error(pose, own.star, seen.star)
   head_error = error(pose, own.head, seen.head)
   tail_error = error(pose, own.tail, seen.tail)
+
+  // The star's own error is worth at most one tolerance.
   share_is_at_most(star_error, most, own.span(), own.span())
+
+  // So is the head's.
   share_is_at_most(head_error, most, between(own.tail, own.star), own.span())
+
+  // So is the tail's, which makes three.
   share_is_at_most(tail_error, most, between(own.star, own.head), own.span())
 
   of_star = share(star_error, own.span(), own.span())
@@ -184,7 +183,6 @@ proof fn pinning_error_is_small(pose: Pose, own: Triangle, seen: Triangle, toler
   sum_is_at_most(of_star, most * size, of_head, most * size)
   sum_is_at_most(of_star.plus(of_head), most * size + most * size, of_tail, most * size)
   pinning_error_is_three_shares(pose, own, seen)
-  prove most * size + most * size + most * size == 3 * tolerance * size * pose.divisor
   scaling_keeps_bounds(pinning_error(own, seen), 3 * tolerance * size, pose.divisor)
 }
 
@@ -199,6 +197,5 @@ pub proof fn star_is_close(pose: Pose, own: Triangle, seen: Triangle, tolerance:
   pinning_error_is_small(pose, own, seen, tolerance)
   difference_is_at_most(rounding, size, pinning_error(own, seen), 3 * tolerance * size)
   prove rounding.minus(pinning_error(own, seen)) == between(spot, seen.star).scaled(size)
-  prove size + 3 * tolerance * size == (3 * tolerance + 1) * size
   scaling_keeps_bounds(between(spot, seen.star), 3 * tolerance + 1, size)
 }

@@ -2,7 +2,7 @@
 // As on graph paper, y grows upward.
 import math { tau }
 import random { Rng }
-import ./exact { between, halves_are_at_most, vector }
+import ./exact { between, vector }
 
 pub data Point { x: Int, y: Int }
 
@@ -49,9 +49,7 @@ pub fn Point.divided(self, divisor: Int) -> Point {
   require divisor > 0
   claim vector(self).minus(vector(result).scaled(divisor)).is_at_most(divisor)
 
-  rounded = Point(nearest_quotient(@x, divisor), nearest_quotient(@y, divisor))
-  proof halves_are_at_most(vector(self).minus(vector(rounded).scaled(divisor)), divisor)
-  rounded
+  Point(nearest_quotient(@x, divisor), nearest_quotient(@y, divisor))
 }
 
 fn nearest_quotient(number: Int, divisor: Int) -> Int {

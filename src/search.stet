@@ -25,7 +25,6 @@ pub fn lookalikes(stars: [Point], pattern: Pattern, matching: Matching) -> List<
   }
 
   search = Search { stars: stars.sorted_by(star => star.x), pattern, matching }
-  prove are_among(stars, search.stars)
   var found = List<Lookalike>()
   for i, head in stars {
     invariant every figure: Figure {
@@ -159,9 +158,6 @@ fn Search.stars_near(self, spot: Point, distance: Size) -> List<Point> {
 
   left = spot.x - distance
   right = spot.x + distance
-  prove every star in @stars {
-    if between(spot, star).is_at_most(distance) { left <= star.x <= right }
-  }
 
   first = @stars.partition_point(star => star.x < left)
   end = @stars.partition_point(star => star.x <= right)
