@@ -12,3 +12,13 @@
 4. Breaking up an accidental copy never takes a star from a real answer.
 5. The sky and the key show the same stars, and the sky doesn't give the answers away.
 6. The same seed and options make the same puzzle.
+
+## Other rules
+- Shapes that are nearly copies are treated as accidents too. With the anchors pinned, that's any whose other stars are within three tolerances and one unit. So a supplied pattern that's part of another, or very nearly, may be refused.
+- An accident loses its newest field star, which is replaced elsewhere. An answer or a decoy is never planted where it would make one.
+- The order is met in full or refused, and a refusal saves nothing. The maker gives up after a fixed number of tries, so near the limit another seed may work. At the usual settings, six patterns or 200 field stars fit, and ten patterns seldom do.
+- All stars are more than 16 units apart. Answers and decoys share no stars.
+- The anchors of every answer and decoy are drawn bright, as is about one field star in ten. Brightness is only a hint, and plays no part in matching.
+- A decoy's stray star is off by between one and about one and a half times `--miss`.
+- `--miss` is at least 16, and at least six times `--tolerance`. `--min-size` is less than `--max-size`.
+- The output folder is made if it's missing, and an earlier sky and key there are replaced. A run that's cut short may leave a sky with no key, but never with the wrong one.
