@@ -1,7 +1,7 @@
 // Draws the round star chart, with or without its solution.
 import markup
 import random
-import ./ink { Brightness, Pen, Theme }
+import ./ink { Brightness, Pen, Spot, Theme }
 import ./point { Point }
 import ./puzzle { Puzzle }
 import ./rules { sky_radius }
@@ -27,7 +27,7 @@ pub fn draw(puzzle: Puzzle, view: View, theme: Theme) -> Html {
     """
 }
 
-fn on_page(star: Point) -> Point { center.plus(star.mirrored()) }
+fn on_page(star: Point) -> Spot { Spot(center.x + star.x, center.y - star.y) }
 
 // Anchors are bright, which gives the eye somewhere to start. A decoy's are as bright as an
 // answer's, and everything else depends only on where the star is.
@@ -46,7 +46,8 @@ fn is_anchor(star: Point, hidden: Hidden) -> Bool {
 }
 
 fn draw_dial(theme: Theme) -> Html {
-  var marks: List<Html> = [ink.ring(center, rim + 14), ink.ring(center, rim)]
+  middle = Spot(center.x, center.y)
+  var marks: List<Html> = [ink.ring(middle, rim + 14), ink.ring(middle, rim)]
   for degrees in 0..360 by 5 {
     length = if degrees % 30 == 0 { 14 } else { 6 }
     marks.push("""

@@ -1,7 +1,27 @@
 // Colors, and the SVG marks that the pictures are made of. Here y grows downward, as on a page.
 import markup
 import ./pattern { Line }
-import ./point { Point }
+
+// A card's stars fall between whole units, and rounding them would change the pattern's shape.
+pub type Coordinate = Decimal(4)
+
+// A place on the page.
+pub data Spot { x: Coordinate, y: Coordinate }
+
+pub fn Spot.new(x: Int, y: Int) -> Spot { Spot { x: whole(x), y: whole(y) } }
+
+pub fn Spot.moved(self, right: Int, down: Int) -> Spot {
+  Spot { x: @x + whole(right), y: @y + whole(down) }
+}
+
+pub fn whole(length: Int) -> Coordinate {
+  one: Coordinate = 1
+  one * length
+}
+
+fn number(value: Coordinate) -> Text { value.text().without_trailing_zeros() }
+
+expect [number(100), number(0), number(-0.25), number(7.0001)] == ["100", "0", "-0.25", "7.0001"]
 
 pub table Theme | page: Str | sky: Str  | star: Str | text: Str | faint: Str | frame: Str {
   night         | "#070b18" | "#101a38" | "#fff8e7" | "#e9edf8" | "#a3b0d0"  | "#41527f"
@@ -26,31 +46,31 @@ pub table Brightness | radius: Str {
   bright             | "5"
 }
 
-pub fn star(at: Point, brightness: Brightness, theme: Theme) -> Html {
+pub fn star(at: Spot, brightness: Brightness, theme: Theme) -> Html {
   dot: Html = """
-    <circle class="star" cx="{at.x}" cy="{at.y}" r="{brightness.radius}" fill="{theme.star}"/>\n
+    <circle class="star" cx="{number(at.x)}" cy="{number(at.y)}" r="{brightness.radius}" fill="{theme.star}"/>\n
     """
   if brightness is not :bright { return dot }
 
   """
-    <path d="M{at.x} {at.y - 11}l3 8 8 3-8 3-3 8-3-8-8-3 8-3z" fill="{theme.star}"/>{dot}
+    <path d="M{number(at.x)} {number(at.y - 11)}l3 8 8 3-8 3-3 8-3-8-8-3 8-3z" fill="{theme.star}"/>{dot}
     """
 }
 
 // Rings and lines take their color and width from the group that they're in.
-pub fn ring(at: Point, radius: Int) -> Html {
+pub fn ring(at: Spot, radius: Int) -> Html {
   """
-    <circle cx="{at.x}" cy="{at.y}" r="{radius}"/>\n
+    <circle cx="{number(at.x)}" cy="{number(at.y)}" r="{radius}"/>\n
     """
 }
 
-pub fn line(from: Point, to: Point) -> Html {
+pub fn line(from: Spot, to: Spot) -> Html {
   """
-    <line x1="{from.x}" y1="{from.y}" x2="{to.x}" y2="{to.y}"/>\n
+    <line x1="{number(from.x)}" y1="{number(from.y)}" x2="{number(to.x)}" y2="{number(to.y)}"/>\n
     """
 }
 
-pub fn stick_figure(stars: [Point], lines: [Line]) -> List<Html> {
+pub fn stick_figure(stars: [Spot], lines: [Line]) -> List<Html> {
   lines.map(each => line(stars[each.from], stars[each.to]))
 }
 
@@ -65,9 +85,9 @@ pub fn group(class: Str, pen: Pen, marks: [Html]) -> Html {
 
 pub type Align = start | middle | end
 
-pub fn label(text: Str, at: Point, size: Int, color: Str, align: Align = :start) -> Html {
+pub fn label(text: Str, at: Spot, size: Int, color: Str, align: Align = :start) -> Html {
   """
-    <text x="{at.x}" y="{at.y}" font-size="{size}" fill="{color}"
+    <text x="{number(at.x)}" y="{number(at.y)}" font-size="{size}" fill="{color}"
      text-anchor="{align.name}">{text}</text>\n
     """
 }
@@ -75,7 +95,10 @@ pub fn label(text: Str, at: Point, size: Int, color: Str, align: Align = :start)
 pub const badge_radius = 13
 
 // A pattern's number in its color, which ties its card to its place in the key.
-pub fn badge(at: Point, index: Size, theme: Theme) -> Html {
-  number = label("{index + 1}", at.plus(Point(0, 6)), 17, theme.page, :middle)
-  group("badge", Pen { color: "none", fill: theme.accent(index) }, [ring(at, badge_radius), number])
+pub fn badge(at: Spot, index: Size, theme: Theme) -> Html {
+  numeral = label("{index + 1}", at.moved(0, 6), 17, theme.page, :middle)
+  group("badge", Pen { color: "none", fill: theme.accent(index) }, [
+    ring(at, badge_radius),
+    numeral,
+  ])
 }

@@ -1,7 +1,7 @@
 // Lays out a whole page: the chart, with the patterns and the instructions alongside.
 import markup
 import ./chart { View }
-import ./ink { Pen, Theme, label }
+import ./ink { Pen, Spot, Theme, label, whole }
 import ./pattern { Pattern }
 import ./point { Point }
 import ./puzzle { Puzzle }
@@ -26,8 +26,8 @@ pub fn svg(puzzle: Puzzle, view: View, seed: u64, theme: Theme) -> Text {
      font-family="Georgia, 'Times New Roman', serif" stroke-linecap="round">
     <title>{title}, no. {seed}</title>
     <rect width="{page.x}" height="{page.y}" fill="{theme.page}"/>
-    {label(title, Point(panel.corner.x, 72), 37, theme.text)}
-    {label("Sky no. {seed} · {puzzle.stars.size} stars", Point(panel.corner.x, 108), 20, theme.faint)}
+    {label(title, Spot(panel.corner.x, 72), 37, theme.text)}
+    {label("Sky no. {seed} · {puzzle.stars.size} stars", Spot(panel.corner.x, 108), 20, theme.faint)}
     {chart.draw(puzzle, view, theme)}
     {draw_ruler(puzzle.rules, theme)}
     {draw_cards(puzzle.sky.hidden.map(hidden => hidden.pattern), theme)}
@@ -68,18 +68,18 @@ fn notes(puzzle: Puzzle, view: View) -> List<Text> {
 }
 
 fn draw_notes(lines: [Text], theme: Theme) -> List<Html> {
-  first = panel.corner.plus(Point(0, panel.height + 32))
-  List.filled_by(lines.size, i => label(lines[i], first.plus(Point(0, 29 * i)), 18, theme.text))
+  first = Spot(panel.corner.x, panel.corner.y + panel.height + 32)
+  List.filled_by(lines.size, i => label(lines[i], first.moved(0, 29 * i), 18, theme.text))
 }
 
 // Shows the stated sizes at the chart's own scale.
 fn draw_ruler(rules: Rules, theme: Theme) -> Html {
   var parts = List<Html>()
   for (name, length, y) in [("smallest", rules.min_size, 1132), ("largest", rules.max_size, 1162)] {
-    left = Point(165, y)
-    right = left.plus(Point(length, 0))
-    ticks = [left, right].map(end => ink.line(end.minus(Point(0, 6)), end.plus(Point(0, 6))))
-    parts.push(label("{name} {length}", left.plus(Point(-14, 6)), 18, theme.faint, :end))
+    left = Spot(165, y)
+    right = left.moved(length, 0)
+    ticks = [left, right].map(end => ink.line(end.moved(0, -6), end.moved(0, 6)))
+    parts.push(label("{name} {length}", left.moved(-14, 6), 18, theme.faint, :end))
     parts.push(
       ink.group("ruler", Pen { color: theme.faint, width: "2" }, ticks + [ink.line(left, right)])
     )
@@ -121,26 +121,49 @@ fn draw_card(pattern: Pattern, index: Size, area: Area, theme: Theme) -> Html {
     <svg class="card" x="{area.corner.x}" y="{area.corner.y}" width="{area.width}"
      height="{area.height}" viewBox="-1 -1 {width + 2} {height + 2}">
     <rect width="{width}" height="{height}" rx="12" fill="{theme.sky}" stroke="{theme.frame}"/>
-    {ink.badge(Point(27, 27), index, theme)}
-    {label(pattern.name, Point(49, 34), font_size, theme.text)}
+    {ink.badge(Spot(27, 27), index, theme)}
+    {label(pattern.name, Spot(49, 34), font_size, theme.text)}
     {ink.group("lines", Pen { color: theme.accent(index), width: "2" }, ink.stick_figure(stars, pattern.lines))}
     {marks}</svg>\n
     """
 }
 
-// Scales a pattern's stars to fill the area, keeping their shape and which way is up.
-fn fit(stars: [Point], area: Area) -> List<Point> {
+// The spots are the stars, moved and resized with no rounding at all. They're the same way up, as y
+// grows downward on a page.
+spec fn is_to_scale(spots: [Spot], stars: [Point], scale: Int) -> Bool {
+  scale > 0 and spots.size == stars.size and every i in 0..stars.size {
+    spots[i].x.units - spots[0].x.units == (stars[i].x - stars[0].x) * scale
+      and spots[0].y.units - spots[i].y.units == (stars[i].y - stars[0].y) * scale
+  }
+}
+
+// Scales a pattern's stars to fill the area.
+fn fit(stars: [Point], area: Area) -> List<Spot> {
+  // A reader has only the card, so it has to be the very shape that the sky was checked against.
+  claim any scale: Int { is_to_scale(result, stars, scale) }
+
   var low = stars[0], high = stars[0]
   for star in stars {
     low = Point(min(low.x, star.x), min(low.y, star.y))
     high = Point(max(high.x, star.x), max(high.y, star.y))
   }
 
-  shrink = max(F64(high.x - low.x) / F64(area.width), F64(high.y - low.y) / F64(area.height))
-  middle = area.corner.plus(Point(area.width / 2, area.height / 2))
-  stars.map(star => {
-    x = F64(star.x) - F64(low.x + high.x) / 2.0
-    y = F64(star.y) - F64(low.y + high.y) / 2.0
-    middle.plus(Point.rounded(x / shrink, -y / shrink))
+  // Only the scale and the margins are rounded. A straight pattern may have no width or no height.
+  extent = high.minus(low)
+  scale = min(
+    whole(area.width).div(max(extent.x, 1), :down),
+    whole(area.height).div(max(extent.y, 1), :down),
+  )
+  if scale <= 0 {
+    panic("no pattern is over 10,000 across, so a card always has room")
+  }
+
+  left = whole(area.corner.x) + (whole(area.width) - scale * extent.x).div(2, :down)
+  top = whole(area.corner.y) + (whole(area.height) - scale * extent.y).div(2, :down)
+  spots = stars.map(star => {
+    Spot { x: left + scale * (star.x - low.x), y: top + scale * (high.y - star.y) }
   })
+
+  prove is_to_scale(spots, stars, scale.units)
+  spots
 }

@@ -24,8 +24,20 @@ test "a name can't add markup, or a character that XML forbids" {
 
 test "a card keeps the pattern's shape, the right way up" {
   area = Area { corner: Point(10, 10), width: 100, height: 100 }
-  expect fit(points([(0, 0), (2, 0), (0, 1)]), area) == points([(10, 85), (110, 85), (10, 35)])
-  expect fit(points([(0, 0), (0, 1), (0, 4)]), area) == points([(60, 110), (60, 85), (60, 10)])
+  expect fit(points([(0, 0), (2, 0), (0, 1)]), area) == [Spot(10, 85), Spot(110, 85), Spot(10, 35)]
+  expect fit(points([(0, 0), (0, 1), (0, 4)]), area) == [Spot(60, 110), Spot(60, 85), Spot(60, 10)]
+}
+
+test "a card's stars aren't rounded to whole units" {
+  area = Area { corner: Point(0, 0), width: 100, height: 100 }
+  spots = fit(points([(0, 0), (10_000, 0), (3333, 1)]), area)
+  expect ink.star(spots[2], :dim, :night).text().contains(`cx="33.33" cy="49.995"`)
+}
+
+test "a pattern stays inside its area" (first: (i16, i16), rest: List<(i16, i16)>) {
+  stars = [Point(first.0, first.1)] + rest.map(((x, y)) => Point(x, y))
+  spots = fit(stars, Area { corner: Point(26, 66), width: 168, height: 130 })
+  expect spots.all(spot => 26 <= spot.x <= 194 and 66 <= spot.y <= 196)
 }
 
 test "cards stay in the panel and don't overlap" {

@@ -5,6 +5,8 @@ It shares no method with the program. It builds up groups of stars whose distanc
 then fits the pattern to each group by least squares. If some pose puts every star within the
 tolerance, the best fit's root mean square error is within it too, so no copy gets past.
 """
+import cmath
+import math
 import os
 import re
 import subprocess
@@ -35,12 +37,45 @@ def size_of(stars):
     return max(abs(a - b) for a, b in combinations(stars, 2))
 
 
+def mean(values, weights):
+    return sum(value * weight for value, weight in zip(values, weights)) / sum(weights)
+
+
+def errors_of_best_fit(pattern, stars, weights, low=0, high=math.inf):
+    """Returns how far off each star is under the best turn, shift and scale from `low` to `high`."""
+    own = [star - mean(pattern, weights) for star in pattern]
+    seen = [star - mean(stars, weights) for star in stars]
+    turn = mean([b * a.conjugate() for a, b in zip(own, seen)], weights)
+    scale = abs(turn) / mean([abs(a) ** 2 for a in own], weights)
+    turn = cmath.rect(min(max(scale, low), high), cmath.phase(turn))
+    return [abs(a * turn - b) for a, b in zip(own, seen)]
+
+
+def root_mean_square(errors, weights):
+    return mean([error**2 for error in errors], weights) ** 0.5
+
+
 def best_fit(pattern, stars):
     """Returns the root mean square error of the best turn, scale and shift."""
-    own = [star - sum(pattern) / len(pattern) for star in pattern]
-    seen = [star - sum(stars) / len(stars) for star in stars]
-    turn = sum(b * a.conjugate() for a, b in zip(own, seen)) / sum(abs(a) ** 2 for a in own)
-    return (sum(abs(a * turn - b) ** 2 for a, b in zip(own, seen)) / len(own)) ** 0.5
+    weights = [1] * len(stars)
+    return root_mean_square(errors_of_best_fit(pattern, stars, weights), weights)
+
+
+def fits(pattern, stars, low, high, tolerance):
+    """Whether some pose puts every star within the tolerance, and not just their mean.
+
+    It shifts weight to the worst stars (Lawson's method) until it has such a pose, or until even the
+    mean is too large, which shows that there's none.
+    """
+    weights = [1] * len(stars)
+    for _ in range(10_000):
+        errors = errors_of_best_fit(pattern, stars, weights, low, high)
+        if max(errors) <= tolerance:
+            return True
+        if root_mean_square(errors, weights) > tolerance:
+            return False
+        weights = [weight * error / mean(errors, weights) for weight, error in zip(weights, errors)]
+    raise AssertionError(f"too close to call: {stars}")
 
 
 def copies(pattern, sky, low, high, tolerance, chosen=()):
@@ -81,6 +116,7 @@ def check(arguments, patterns, decoys):
         answer = marks(key, "answer")[index]
         ringed = frozenset(center(ring) for ring in answer.findall("{*}circle"))
         assert {frozenset(copy) for copy in found} == {ringed}, found
+        assert any(fits(pattern, copy, *limits) for copy in found), "the card misses its answer"
         assert lines_in(answer) in [
             [tuple(copy[pattern.index(end)] for end in line) for line in lines_in(card)]
             for copy in found
@@ -92,7 +128,8 @@ def check(arguments, patterns, decoys):
             assert stray in stars and stars <= set(sky)
             # The key rounds the empty place to whole units.
             assert min(abs(star - place) for star in sky) > miss - 0.5**0.5
-            assert any(copies(pattern, stars - {stray} | {place}, *limits)), "it's no near miss"
+            mended = copies(pattern, stars - {stray} | {place}, *limits)
+            assert any(fits(pattern, copy, *limits) for copy in mended), "it's no near miss"
 
 
 with open("regular.txt", "w") as file:
@@ -105,3 +142,12 @@ for seed in range(4):
 
 check("--seed 1 --stars 9 --min-size 500 --max-size 700 --decoys 1", patterns=3, decoys=1)
 check("--seed 1 --invent 1 --field 250", patterns=1, decoys=2)
+
+# When cards were rounded to whole units, one of these missed its answer, and one had extra copies.
+check("--seed 23 --tolerance 1", patterns=3, decoys=2)
+check("--seed 35 --stars 3 --decoys 3 --max-size 560 --tolerance 2 --miss 16", patterns=3, decoys=3)
+
+# Small cards and large answers magnify any error in a card the most.
+for seed in range(4):
+    large = "--invent 6 --min-size 900 --max-size 1000 --tolerance 1 --decoys 1 --field 0"
+    check(f"--seed {seed} {large}", patterns=6, decoys=1)
