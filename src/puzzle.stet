@@ -1,7 +1,7 @@
 // A finished sky. The only way to get one is through a check that it keeps the rules.
 import ./pattern { Pattern }
 import ./point { Point }
-import ./pose { Figure, has_stated_size, lands_within }
+import ./pose { Figure, Matching, has_stated_size, lands_within }
 import ./rules { Rules }
 import ./search { lookalikes }
 import ./sky { Decoy, Hidden, Sky }
@@ -13,9 +13,19 @@ pub type Puzzle {
 }
   claim every hidden in @sky.hidden { is_fair(hidden, @stars, @rules) }
 
+// The claims spell out their own limits. If they called the check's helpers, a slip in one of those
+// would weaken the check and its claim together.
+spec fn as_stated(rules: Rules) -> Matching {
+  Matching { min_size: rules.min_size, max_size: rules.max_size, tolerance: rules.tolerance }
+}
+
+spec fn twice_as_loose(rules: Rules) -> Matching {
+  Matching { min_size: 0, max_size: 1000, tolerance: 2 * rules.tolerance }
+}
+
 spec fn is_fair(hidden: Hidden, stars: [Point], rules: Rules) -> Bool {
-  hidden.answer.is_copy_among(stars, hidden.pattern, rules.matching())
-    and hidden.is_only_copy(stars, rules.matching())
+  hidden.answer.is_copy_among(stars, hidden.pattern, as_stated(rules))
+    and hidden.is_only_copy(stars, as_stated(rules))
     and every decoy in hidden.decoys {
       is_tempting(decoy, hidden.pattern, stars, rules)
         and misses_visibly(decoy, hidden.pattern, stars, rules)
@@ -25,7 +35,7 @@ spec fn is_fair(hidden: Hidden, stars: [Point], rules: Rules) -> Bool {
 // The decoy is in the sky at a stated size, and all but one of its stars are in place.
 spec fn is_tempting(decoy: Decoy, pattern: Pattern, stars: [Point], rules: Rules) -> Bool {
   decoy.figure.stars.size == pattern.stars.size
-    and has_stated_size(pattern, decoy.figure.pose, rules.matching())
+    and has_stated_size(pattern, decoy.figure.pose, as_stated(rules))
     and every i, star in decoy.figure.stars {
       stars.has(star)
         and (i == decoy.stray
@@ -40,7 +50,7 @@ pub spec fn misses_visibly(decoy: Decoy, pattern: Pattern, stars: [Point], rules
       not lands_within(decoy.figure.pose, pattern.stars[decoy.stray], star, rules.miss)
     }
     and every figure: Figure {
-      not figure.is_copy_among(decoy.figure.stars, pattern, rules.lenient_matching())
+      not figure.is_copy_among(decoy.figure.stars, pattern, twice_as_loose(rules))
     }
 }
 

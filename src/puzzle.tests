@@ -56,3 +56,15 @@ test "a decoy that's nearly a larger copy is refused" {
   expect passes(hidden)
   expect not passes(Hidden { ..hidden, decoys: [decoy_of(comet, 3, Point(40, 0))] })
 }
+
+test "a decoy that would fit at twice the tolerance is refused" {
+  // Nudged and resized, the pattern comes within about 7 of each of the decoy's stars.
+  roof = shape("Roof", [(0, 0), (90, 20), (200, 0)])
+  answer = Figure { stars: roof.stars, pose: unmoved }
+  sky = Sky {
+    hidden: [Hidden { pattern: roof, answer, decoys: [decoy_of(roof, 2, Point(31, 0))] }],
+  }
+
+  expect Puzzle(sky, Rules { ..usual_rules, tolerance: 4 }) is none
+  expect Puzzle(sky, Rules { ..usual_rules, tolerance: 2 }) is not none
+}

@@ -130,6 +130,8 @@ def check(arguments, patterns, decoys):
             assert min(abs(star - place) for star in sky) > miss - 0.5**0.5
             mended = copies(pattern, stars - {stray} | {place}, *limits)
             assert any(fits(pattern, copy, *limits) for copy in mended), "it's no near miss"
+            loose = 0, 1000 / size_of(pattern), 2 * tolerance
+            assert not any(fits(pattern, copy, *loose) for copy in copies(pattern, stars, *loose))
 
 
 with open("regular.txt", "w") as file:
