@@ -4,8 +4,8 @@ import random { Rng }
 import ./pattern { Pattern }
 import ./point { Point }
 import ./pose { Figure, Pose }
-import ./puzzle { Puzzle, check_miss }
-import ./rules { Rules, sky_radius, star_gap }
+import ./puzzle { Puzzle, check_miss, has_room }
+import ./rules { Rules, sky_radius }
 import ./search { lookalikes }
 import ./sky { Decoy, Hidden, Sky }
 
@@ -175,16 +175,4 @@ fn open_spot(others: [Point], edit rng: Rng) -> Point {
   }
 
   best
-}
-
-// Whether the new stars are all inside the sky, and clear of each other and of the others.
-fn has_room(stars: [Point], others: [Point]) -> Bool {
-  for i, star in stars {
-    if not star.has_length_in(0, sky_radius) { return false }
-    if not star.is_clear_of(stars[..i], star_gap) or not star.is_clear_of(others, star_gap) {
-      return false
-    }
-  }
-
-  true
 }

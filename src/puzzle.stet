@@ -1,8 +1,9 @@
 // A finished sky. The only way to get one is through a check that it keeps the rules.
+import ./exact { between, vector }
 import ./pattern { Pattern }
 import ./point { Point }
 import ./pose { Figure, Matching, has_stated_size, lands_within }
-import ./rules { Rules }
+import ./rules { Rules, sky_radius, star_gap }
 import ./search { lookalikes }
 import ./sky { Decoy, Hidden, Sky }
 
@@ -12,6 +13,25 @@ pub type Puzzle {
   pub readonly rules: Rules,
 }
   claim every hidden in @sky.hidden { is_fair(hidden, @stars, @rules) }
+
+  // The stars to draw are those that were planted, with none added or left out.
+  claim is_permutation(@stars, @sky.planted())
+
+  // They're listed by position, so their order gives nothing away.
+  claim every i in 0..@stars.size {
+    every j in 0..i { (@stars[j].x, @stars[j].y) <= (@stars[i].x, @stars[i].y) }
+  }
+
+  // So no two figures share a star, either.
+  claim are_spread_out(@stars)
+
+// Every star is inside the sky, and more than 16 from every other.
+spec fn are_spread_out(stars: [Point]) -> Bool {
+  every i in 0..stars.size {
+    vector(stars[i]).is_at_most(500)
+      and every j in 0..i { not between(stars[j], stars[i]).is_at_most(16) }
+  }
+}
 
 // The claims spell out their own limits. If they called the check's helpers, a slip in one of those
 // would weaken the check and its claim together.
@@ -60,6 +80,7 @@ pub fn Puzzle.new(take sky: Sky, rules: Rules) -> Puzzle? {
 
   // In the order of planting, the answers would be the first stars in the picture's source.
   stars = sky.stars().sorted_by(star => (star.x, star.y))
+  if not has_room(stars, []) { return none }
   for hidden in sky.hidden {
     if not check_hidden(hidden, stars, rules) { return none }
   }
@@ -104,4 +125,18 @@ pub fn check_miss(decoy: Decoy, pattern: Pattern, stars: [Point], rules: Rules) 
   }
 
   lookalikes(decoy.figure.stars, pattern, rules.lenient_matching()).is_empty()
+}
+
+// Whether the new stars are all inside the sky, and clear of each other and of the others.
+pub fn has_room(stars: [Point], others: [Point]) -> Bool {
+  claim if result { are_spread_out(stars) }
+
+  for i, star in stars {
+    if not star.has_length_in(0, sky_radius) { return false }
+    if not star.is_clear_of(stars[..i], star_gap) or not star.is_clear_of(others, star_gap) {
+      return false
+    }
+  }
+
+  true
 }

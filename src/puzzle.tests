@@ -22,6 +22,20 @@ test "a fair sky passes, and its stars are listed by position" {
   expect puzzle.stars == points([(0, 0), (120, -50), (130, 300), (140, 70), (200, 0)])
 }
 
+test "stars have to be inside the sky, and more than 16 apart" {
+  expect passes(hidden_kite(), points([(-300, -400), (-300, -383)]))
+  expect not passes(hidden_kite(), points([(-300, -401)]))
+  expect not passes(hidden_kite(), points([(-300, -400), (-300, each(-400, -384))]))
+}
+
+test "a decoy may not share a star with an answer" {
+  pose = Pose { ..unmoved, shift: Point(each(-200, -300), 0) }
+  var stars = kite().stars.map(own => pose.place(own))
+  stars[2].y += 40
+  decoy = Decoy { figure: Figure { stars, pose }, stray: 2 }
+  expect passes(kite_with(decoy)) == not stars.has(Point(0, 0))
+}
+
 test "an answer that's bent, or of the wrong size, is refused" {
   var bent = hidden_kite()
   bent.answer.stars[2].y += 5

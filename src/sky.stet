@@ -18,13 +18,22 @@ pub fn Decoy.is_spoiled_by(self, star: Point, pattern: Pattern, miss: Size) -> B
   @figure.pose.puts_within(pattern.stars[@stray], star, miss)
 }
 
+spec fn Hidden.planted(self) -> [Point] {
+  @answer.stars + @decoys.flat_map(decoy => decoy.figure.stars)
+}
+
+// The stars of every answer and decoy, and the field. One that's in two of them is listed twice.
+pub spec fn Sky.planted(self) -> [Point] { @hidden.flat_map(hidden => hidden.planted()) + @field }
+
 pub fn Hidden.stars(self) -> List<Point> {
+  claim result == @planted()
   claim are_among(@answer.stars, result)
 
   @answer.stars + @decoys.flat_map(decoy => decoy.figure.stars)
 }
 
 pub fn Sky.stars(self) -> List<Point> {
+  claim result == @planted()
   claim every hidden in @hidden { are_among(hidden.answer.stars, result) }
 
   @hidden.flat_map(hidden => hidden.stars()) + @field
