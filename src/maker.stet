@@ -36,11 +36,36 @@ pub type Obstacle =
 
 type Maker { rules: Rules, rng: Rng, sky: Sky = Sky {} }
 
+pub spec fn meets(puzzle: Puzzle, order: Order) -> Bool {
+  puzzle.rules == order.rules
+    and puzzle.sky.field.size == order.field
+    and puzzle.sky.hidden.size == order.patterns.size
+    and every i, hidden in puzzle.sky.hidden {
+      hidden.pattern == order.patterns[i] and hidden.decoys.size == order.decoys
+    }
+}
+
 pub fn make(order: Order, take rng: Rng) -> Made uses nothing {
+  // The order is met in full, or refused.
+  claim if succeeds { meets(result.puzzle, order) }
+
   var maker = Maker { rules: order.rules, rng }
-  for i, pattern in order.patterns { maker.plant_answer(pattern, order.patterns[i + 1..]) }
+  for i, pattern in order.patterns {
+    invariant maker.sky.hidden.size == i and every j, hidden in maker.sky.hidden {
+      hidden.pattern == order.patterns[j] and hidden.decoys.is_empty()
+    }
+
+    maker.plant_answer(pattern, order.patterns[i + 1..])
+  }
+
   for i in 0..order.patterns.size {
-    for _ in 0..order.decoys { maker.plant_decoy(i) }
+    invariant has_decoys_up_to(maker.sky, order, i, 0)
+
+    for planted in 0..order.decoys {
+      invariant has_decoys_up_to(maker.sky, order, i, planted)
+
+      maker.plant_decoy(i)
+    }
   }
 
   removed = maker.fill_field(order.field)
@@ -48,8 +73,26 @@ pub fn make(order: Order, take rng: Rng) -> Made uses nothing {
   Made { puzzle, removed }
 }
 
+// The patterns before `index` have all their decoys, that one has `planted`, and the rest have
+// none.
+spec fn has_decoys_up_to(sky: Sky, order: Order, index: Int, planted: Int) -> Bool {
+  sky.hidden.size == order.patterns.size and every i, hidden in sky.hidden {
+    hidden.pattern == order.patterns[i]
+      and hidden.decoys.size
+        == if i < index { order.decoys } else if i == index { planted } else { 0 }
+  }
+}
+
 // An accident among planted stars couldn't be broken up, so a place that makes one is passed over.
 fn Maker.plant_answer(edit self, pattern: Pattern, waiting: [Pattern]) {
+  claim @sky.field == old @sky.field
+  claim if succeeds {
+    @sky.hidden.last() is some(added)
+      and @sky.hidden == old @sky.hidden + [added]
+      and added.pattern == pattern
+      and added.decoys.is_empty()
+  }
+
   var clashes = 0
   for placing in 0..max_placings {
     answer = @random_figure(pattern) else continue
@@ -73,6 +116,14 @@ fn Maker.plant_answer(edit self, pattern: Pattern, waiting: [Pattern]) {
 }
 
 fn Maker.plant_decoy(edit self, index: Size) {
+  claim @sky.field == old @sky.field and @sky.hidden.size == old @sky.hidden.size
+  claim if succeeds {
+    every i, was in old @sky.hidden {
+      @sky.hidden[i].pattern == was.pattern
+        and @sky.hidden[i].decoys.size == was.decoys.size + if i == index { 1 } else { 0 }
+    }
+  }
+
   pattern = @sky.hidden[index].pattern
   var clashes = 0
   for _ in 0..max_placings {
@@ -141,6 +192,10 @@ fn Maker.spoils_decoy(self, star: Point) -> Bool {
 
 // Returns how many stars had to be removed on the way.
 fn Maker.fill_field(edit self, wanted: Size) -> Int {
+  require @sky.field.size <= wanted
+  claim @sky.hidden == old @sky.hidden
+  claim if succeeds { @sky.field.size == wanted }
+
   var removed = 0, idle_rounds = 0
   while @sky.field.size < wanted {
     size_before = @sky.field.size

@@ -55,6 +55,10 @@ pub fn Hidden.accidents(self, stars: [Point], matching: Matching) -> List<Lookal
 }
 
 pub fn Sky.accidents(self, matching: Matching) -> List<Lookalike> {
+  claim if result.is_empty() {
+    every hidden in @hidden { hidden.is_only_copy(@planted(), matching) }
+  }
+
   stars = @stars()
   @hidden.flat_map(hidden => hidden.accidents(stars, matching))
 }
@@ -67,6 +71,12 @@ pub fn Sky.break_up_accidents(edit self, matching: Matching) -> Int {
 
   // Every star of every answer is still in the sky.
   claim every hidden in old @hidden { are_among(hidden.answer.stars, @stars()) }
+
+  // Afterward, no pattern has a copy but its answer.
+  claim every hidden in @hidden { hidden.is_only_copy(@planted(), matching) }
+
+  // No star is added, and the result counts those that went.
+  claim are_among(@field, old @field) and result == old @field.size - @field.size
 
   size_before = @field.size
   loop {
