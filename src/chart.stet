@@ -2,7 +2,9 @@
 import markup
 import random
 import ./ink { Brightness, Pen, Spot, Theme }
+import ./pattern { Pattern }
 import ./point { Point }
+import ./pose { Figure }
 import ./puzzle { Puzzle }
 import ./rules { sky_radius }
 import ./sky { Decoy, Hidden }
@@ -21,10 +23,13 @@ pub fn draw(puzzle: Puzzle, view: View, theme: Theme) -> Html {
     :key => draw_solution(puzzle, theme)
   }
 
-  stars = puzzle.stars.map(star => ink.star(on_page(star), brightness(star, puzzle), theme))
   """
-    {draw_dial(theme)}{solution}<g id="stars">\n{stars}</g>\n
+    {draw_dial(theme)}{solution}<g id="stars">\n{draw_stars(puzzle, theme)}</g>\n
     """
+}
+
+fn draw_stars(puzzle: Puzzle, theme: Theme) -> List<Html> {
+  puzzle.stars.map(star => ink.star(on_page(star), brightness(star, puzzle), theme))
 }
 
 fn on_page(star: Point) -> Spot { Spot(center.x + star.x, center.y - star.y) }
@@ -32,6 +37,8 @@ fn on_page(star: Point) -> Spot { Spot(center.x + star.x, center.y - star.y) }
 // Anchors are bright, which gives the eye somewhere to start. A decoy's are as bright as an
 // answer's, and everything else depends only on where the star is.
 fn brightness(star: Point, puzzle: Puzzle) -> Brightness {
+  claim if anchors_a_figure(star, puzzle) { result is :bright }
+
   var rng = random.stream(star.x, star.y)
   is_lucky = rng.below(bright_odds) == 0 and puzzle.sky.field.has(star)
   if is_lucky or puzzle.sky.hidden.any(hidden => is_anchor(star, hidden)) { return :bright }
@@ -104,4 +111,42 @@ fn badge_spot(hidden: Hidden, taken: [Point]) -> Point {
   }
 
   spots.max_by(spot => spot.squared_clearance(taken)) else panic("there are ten spots")
+}
+
+// The puzzles have the same stars, the same field and the same anchors. They may differ in their
+// patterns, in which stars belong together, and in which figures are the answers.
+spec fn differ_only_in_solution(a: Puzzle, b: Puzzle) -> Bool {
+  a.stars == b.stars and every star in a.stars {
+    a.sky.field.has(star) == b.sky.field.has(star)
+      and anchors_a_figure(star, a) == anchors_a_figure(star, b)
+  }
+}
+
+spec fn anchors_a_figure(star: Point, puzzle: Puzzle) -> Bool {
+  any hidden in puzzle.sky.hidden {
+    anchors(star, hidden.answer, hidden.pattern)
+      or any decoy in hidden.decoys { anchors(star, decoy.figure, hidden.pattern) }
+  }
+}
+
+spec fn anchors(star: Point, figure: Figure, pattern: Pattern) -> Bool {
+  figure.stars.get(pattern.head) == star or figure.stars.get(pattern.tail) == star
+}
+
+// Nothing in the sky's chart, not even in its source, tells an answer from a decoy.
+pub proof fn chart_hides_the_solution(a: Puzzle, b: Puzzle, theme: Theme) {
+  require differ_only_in_solution(a, b)
+  claim if draw(a, :sky, theme) returns first and draw(b, :sky, theme) returns second {
+    identical(first, second)
+  }
+
+  prove every star in a.stars { brightness(star, a) == brightness(star, b) }
+  prove identical(draw_stars(a, theme), draw_stars(b, theme))
+}
+
+// Unless it's bright, a star looks the same whether it's in an answer, a decoy or the field.
+pub proof fn size_is_no_hint(star: Point, a: Puzzle, b: Puzzle) {
+  claim if brightness(star, a) returns first and brightness(star, b) returns second {
+    first == second or first is :bright or second is :bright
+  }
 }

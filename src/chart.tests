@@ -1,7 +1,7 @@
-import ./pattern { Line, Pattern }
-import ./pose { Figure, Pose }
+import ./pattern { Line }
+import ./pose { Pose }
 import ./rules { usual_rules }
-import ./samples { hidden_kite, kite, points, unmoved }
+import ./samples { hidden_kite, kite, points, shape, unmoved }
 import ./sky { Sky }
 
 fn sample() -> Puzzle {
@@ -31,6 +31,26 @@ test "a decoy has the same bright stars as its answer" {
   puzzle = sample()
   figure = each(puzzle.sky.hidden[0].answer, puzzle.sky.hidden[0].decoys[0].figure)
   expect figure.stars.map(star => brightness(star, puzzle) is :bright) == [true, true, false, false]
+}
+
+test "the chart is the same if an answer and its decoy trade places" {
+  [kite_hidden] = sample().sky.hidden else panic("it has one pattern")
+  answer = kite_hidden.decoys[0].figure
+  pattern = shape("Tall Kite", [(0, 0), (200, 0), (140, 110), (120, -50)])
+  hidden = Hidden { pattern, answer, decoys: [Decoy { figure: kite_hidden.answer, stray: 2 }] }
+  traded = Puzzle(Sky { ..sample().sky, hidden: [hidden] }, usual_rules) else panic("it's fair")
+  expect draw(traded, :sky, :night).text() == draw(sample(), :sky, :night).text()
+}
+
+test "about one field star in ten is bright, and the rest share the other sizes evenly" {
+  field = List.filled_by(900, i => Point(i % 30 * 20 - 300, i / 30 * 20 - 300))
+  puzzle = Puzzle(Sky { field }, usual_rules) else panic("they're spread out")
+  sizes = field.map(star => brightness(star, puzzle))
+  for kind in Brightness.all {
+    // The margins are three standard deviations.
+    (expected, margin) = if kind is :bright { (90, 27) } else { (270, 41) }
+    expect (sizes.count(size => size == kind) - expected).abs() <= margin
+  }
 }
 
 test "a badge keeps away from other stars" {

@@ -15,7 +15,11 @@ data Area { corner: Point, width: Int, height: Int }
 const panel = Area { corner: Point(1160, 135), width: 500, height: 810 }
 const card_gap = 12
 
-pub fn svg(puzzle: Puzzle, view: View, seed: u64, theme: Theme) -> Text {
+pub fn svg(puzzle: Puzzle, view: View, seed: u64, theme: Theme) -> Text uses nothing {
+  page_around(chart.draw(puzzle, view, theme), puzzle, view, seed, theme)
+}
+
+fn page_around(drawn_chart: Html, puzzle: Puzzle, view: View, seed: u64, theme: Theme) -> Text {
   title = match view {
     :sky => "Find the Hidden Constellation"
     :key => "The Key"
@@ -28,13 +32,31 @@ pub fn svg(puzzle: Puzzle, view: View, seed: u64, theme: Theme) -> Text {
     <rect width="{page.x}" height="{page.y}" fill="{theme.page}"/>
     {label(title, Spot(panel.corner.x, 72), 37, theme.text)}
     {label("Sky no. {seed} · {puzzle.stars.size} stars", Spot(panel.corner.x, 108), 20, theme.faint)}
-    {chart.draw(puzzle, view, theme)}
+    {drawn_chart}
     {draw_ruler(puzzle.rules, theme)}
     {draw_cards(puzzle.sky.hidden.map(hidden => hidden.pattern), theme)}
     {draw_notes(notes(puzzle, view), theme)}
     </svg>\n
     """
   sheet.xml()
+}
+
+// Outside the chart, nothing on the page depends on where any star is.
+pub proof fn page_hides_the_solution(a: Puzzle, b: Puzzle, drawn: Html, seed: u64, theme: Theme) {
+  require a.rules == b.rules, a.stars.size == b.stars.size
+  require a.sky.hidden.size == b.sky.hidden.size and every i, hidden in a.sky.hidden {
+    hidden.pattern == b.sky.hidden[i].pattern and hidden.decoys.size == b.sky.hidden[i].decoys.size
+  }
+
+  claim if page_around(drawn, a, :sky, seed, theme) returns first
+      and page_around(drawn, b, :sky, seed, theme) returns second {
+    first == second
+  }
+
+  prove a.sky.hidden.map(hidden => hidden.pattern) == b.sky.hidden.map(hidden => hidden.pattern)
+  prove a.sky.hidden.sum(hidden => hidden.decoys.size)
+    == b.sky.hidden.sum(hidden => hidden.decoys.size)
+  prove notes(a, :sky) == notes(b, :sky)
 }
 
 fn notes(puzzle: Puzzle, view: View) -> List<Text> {

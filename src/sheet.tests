@@ -1,3 +1,5 @@
+import random
+import ./maker { Order }
 import ./rules { usual_rules }
 import ./samples { hidden_kite, kite, points }
 import ./sky { Hidden, Sky }
@@ -15,6 +17,16 @@ test "the sheet states the seed, the sizes and the tolerance" {
 
 test "a sheet with no decoys doesn't mention them" {
   expect not sheet_for("Kite", each(View.all)).contains("decoy")
+}
+
+test "two skies for one order differ only in their charts" {
+  order = Order { patterns: [kite()], decoys: 2, field: 5, rules: usual_rules }
+  pages = [1, 2].map(seed => {
+    puzzle = maker.make(order, random.new(seed)).puzzle
+    svg(puzzle, :sky, 42, :night).replace(chart.draw(puzzle, :sky, :night).xml(), "")
+  })
+
+  expect pages[0] == pages[1]
 }
 
 test "a name can't add markup, or a character that XML forbids" {
