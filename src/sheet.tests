@@ -1,7 +1,7 @@
 import random
 import ./maker { Order }
 import ./rules { usual_rules }
-import ./samples { hidden_kite, kite, points }
+import ./samples { hidden_kite, kite, points, shape }
 import ./sky { Hidden, Sky }
 
 fn sheet_for(name: Str, view: View) -> Text {
@@ -32,6 +32,19 @@ test "two skies for one order differ only in their charts" {
 test "a name can't add markup, or a character that XML forbids" {
   sheet = sheet_for("<b>Cats & dogs\u{1}", :sky)
   expect sheet.contains("Cats &amp; dogs\u{fffd}") and not sheet.contains("<b>")
+}
+
+test "the ruler's bars are as long as the stated sizes" {
+  ruler = draw_ruler(Rules { ..usual_rules, min_size: 100, max_size: 700 }, :night)
+  expect ruler.text().contains(each(">smallest 100<", `x1="165" y1="1132" x2="265" y2="1132"`))
+  expect ruler.text().contains(each(">largest 700<", `x1="165" y1="1162" x2="865" y2="1162"`))
+}
+
+test "a card's bright stars are its anchors" {
+  pattern = shape("Kite", [(140, 70), (0, 0), (120, -50), (200, 0)])
+  card = draw_card(pattern, 0, card_area(0, 1), :night)
+  stars = card.text().lines().filter(line => line.contains(`class="star"`))
+  expect stars.map(star => star.contains(`r="5"`)) == [false, true, false, true]
 }
 
 test "a card keeps the pattern's shape, the right way up" {

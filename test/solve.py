@@ -5,6 +5,7 @@ It shares no method with the program. It builds up groups of stars whose distanc
 then fits the pattern to each group by least squares. If some pose puts every star within the
 tolerance, the best fit's root mean square error is within it too, so no copy gets past.
 """
+import argparse
 import cmath
 import math
 import os
@@ -94,44 +95,148 @@ def copies(pattern, sky, low, high, tolerance, chosen=()):
             yield from copies(pattern, sky, least, most, tolerance, chosen + (star,))
 
 
+def bright_stars_in(element):
+    return {center(circle) for circle in marks(element, "star") if float(circle.get("r")) > 4}
+
+
+def chart_of(page):
+    return page.find(".//*[@id='stars']")
+
+
+def labels_in(element):
+    return [label.text for label in element.findall(".//{*}text")]
+
+
+def source(*elements):
+    return [ElementTree.tostring(element) for element in elements]
+
+
+def ends_of(lines):
+    return {end for line in lines for end in line}
+
+
+def scales_and_tolerance(pattern, order):
+    return order.min_size / size_of(pattern), order.max_size / size_of(pattern), order.tolerance
+
+
+def is_drawn_like(card, figure, lines, bright):
+    """Whether stars in the card's order have the card's lines, and its bright stars."""
+    seen = dict(zip(stars_in(card), figure))
+    has_lines = lines == [(seen[start], seen[end]) for start, end in lines_in(card)]
+    return has_lines and all(seen[star] in bright for star in bright_stars_in(card))
+
+
+def check_answer(card, answer, chart, order):
+    """Returns the answer's stars."""
+    pattern = stars_in(card)
+    anchors = bright_stars_in(card)
+    assert len(anchors) == 2 and math.isclose(size_of(anchors), size_of(pattern)), "wrong anchors"
+
+    limits = scales_and_tolerance(pattern, order)
+    found = list(copies(pattern, stars_in(chart), *limits))
+    ringed = frozenset(center(ring) for ring in answer.findall("{*}circle"))
+    assert {frozenset(copy) for copy in found} == {ringed}, found
+    assert any(fits(pattern, copy, *limits) for copy in found), "the card misses its answer"
+    assert any(is_drawn_like(card, copy, lines_in(answer), bright_stars_in(chart)) for copy in found)
+    return ringed
+
+
+def check_decoy(card, decoy, miss, chart, order):
+    """Returns the decoy's stars."""
+    pattern, sky, lines = stars_in(card), stars_in(chart), lines_in(decoy)
+    stars = ends_of(lines)
+    [(stray, place)] = lines_in(miss)
+    assert stray in stars and stars <= set(sky)
+    assert center(miss.find("{*}circle")) == place
+
+    # The key rounds the empty place to whole units.
+    assert min(abs(star - place) for star in sky) > order.miss - 0.5**0.5
+    assert abs(stray - place) <= 1.5 * order.miss + 0.5**0.5
+
+    limits = scales_and_tolerance(pattern, order)
+    figures = [
+        [stray if star == place else star for star in mended]
+        for mended in copies(pattern, stars - {stray} | {place}, *limits)
+        if fits(pattern, mended, *limits)
+    ]
+    assert figures, "it's no near miss"
+    assert any(is_drawn_like(card, figure, lines, bright_stars_in(chart)) for figure in figures)
+
+    loose = 0, 1000 / size_of(pattern), 2 * order.tolerance
+    assert not any(fits(pattern, copy, *loose) for copy in copies(pattern, stars, *loose))
+    return stars
+
+
+def check_badge(number, card, answer, badge):
+    """The same number and color tie a card to its answer."""
+    [on_card] = marks(card, "badge")
+    for each in (badge, on_card):
+        assert labels_in(each) == [str(number)] and each.get("fill") == answer.get("stroke")
+    spot = center(badge.find("{*}circle"))
+    assert min(abs(center(ring) - spot) for ring in answer.findall("{*}circle")) < 40
+
+
+def check_page(page, order):
+    """The ruler is true, nothing distorts the stars, and the theme is the one that was asked for."""
+    bars = [size_of({end.real for end in ends_of(lines_in(bar))}) for bar in marks(page, "ruler")]
+    assert bars == [order.min_size, order.max_size]
+
+    ticks = marks(page, "dial")[0].findall("{*}path")
+    assert page.findall(".//*[@transform]") == ticks
+    assert not any("preserveAspectRatio" in element.attrib for element in page.iter())
+
+    def is_light(element):
+        return int(element.get("fill")[1:3], 16) > 127
+
+    is_paper = order.theme == "paper"
+    assert all(is_light(back) == is_paper for back in page.findall(".//{*}rect") + marks(page, "dial"))
+    assert all(is_light(ink) != is_paper for ink in marks(page, "star") + page.findall("{*}text"))
+
+
+def read_order(arguments):
+    parser = argparse.ArgumentParser()
+    usual = {"seed": None, "field": 40, "min-size": 160, "max-size": 320, "tolerance": 4, "miss": 30}
+    for name, default in usual.items():
+        parser.add_argument(f"--{name}", type=int, default=default)
+    parser.add_argument("--theme", default="night")
+    return parser.parse_known_args(arguments.split())[0]
+
+
 def check(arguments, patterns, decoys):
     print("checking", arguments, flush=True)
     subprocess.run([os.environ["PROGRAM"], "-o", "out", *arguments.split()], check=True)
     sheet, key = (ElementTree.parse(f"out/{name}.svg").getroot() for name in ("sky", "key"))
-    stated = re.search(
-        r"from (\d+) to (\d+).*within (\d+).*more than (\d+)", " ".join(sheet.itertext()), re.S
-    )
-    smallest, largest, tolerance, miss = map(int, stated.groups())
+    order = read_order(arguments)
+    check_page(sheet, order)
+    check_page(key, order)
 
-    sky = stars_in(sheet.find(".//*[@id='stars']"))
-    assert sky == stars_in(key.find(".//*[@id='stars']"))
+    chart, cards = chart_of(sheet), marks(sheet, "card")
+    sky = stars_in(chart)
+    assert source(chart, *cards) == source(chart_of(key), *marks(key, "card"))
     assert sky == sorted(sky, key=lambda star: (star.real, -star.imag)), "the order gives a hint"
-    assert len(marks(sheet, "card")) == len(marks(key, "answer")) == patterns
-    assert len(marks(key, "miss")) == patterns * decoys
 
-    for index, card in enumerate(marks(sheet, "card")):
-        pattern = stars_in(card)
-        limits = smallest / size_of(pattern), largest / size_of(pattern), tolerance
-        found = list(copies(pattern, sky, *limits))
-        answer = marks(key, "answer")[index]
-        ringed = frozenset(center(ring) for ring in answer.findall("{*}circle"))
-        assert {frozenset(copy) for copy in found} == {ringed}, found
-        assert any(fits(pattern, copy, *limits) for copy in found), "the card misses its answer"
-        assert lines_in(answer) in [
-            [tuple(copy[pattern.index(end)] for end in line) for line in lines_in(card)]
-            for copy in found
-        ]
+    text = " ".join(labels_in(sheet))
+    for stated in (
+        f"Sky no. {order.seed} · {len(sky)} stars",
+        f"from {order.min_size} to {order.max_size}.",
+        f"within {order.tolerance} of",
+        f"Beware of {patterns * decoys} decoy",
+        f"more than {order.miss}.",
+    ):
+        assert stated in text, stated
 
-        for number in range(index * decoys, (index + 1) * decoys):
-            [(stray, place)] = lines_in(marks(key, "miss")[number])
-            stars = {end for line in lines_in(marks(key, "decoy")[number]) for end in line}
-            assert stray in stars and stars <= set(sky)
-            # The key rounds the empty place to whole units.
-            assert min(abs(star - place) for star in sky) > miss - 0.5**0.5
-            mended = copies(pattern, stars - {stray} | {place}, *limits)
-            assert any(fits(pattern, copy, *limits) for copy in mended), "it's no near miss"
-            loose = 0, 1000 / size_of(pattern), 2 * tolerance
-            assert not any(fits(pattern, copy, *loose) for copy in copies(pattern, stars, *loose))
+    answers, badges = marks(key, "answer"), key.findall("*[@class='badge']")
+    near_misses = list(zip(marks(key, "decoy"), marks(key, "miss"), strict=True))
+    assert len(cards) == len(answers) == len(badges) == patterns
+    assert len(near_misses) == patterns * decoys
+
+    planted = []
+    for index, card in enumerate(cards):
+        check_badge(index + 1, card, answers[index], badges[index])
+        planted += check_answer(card, answers[index], chart, order)
+        for decoy, miss in near_misses[index * decoys : (index + 1) * decoys]:
+            planted += check_decoy(card, decoy, miss, chart, order)
+    assert len(planted) == len(set(planted)) == len(sky) - order.field
 
 
 with open("regular.txt", "w") as file:
