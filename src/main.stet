@@ -8,6 +8,7 @@ import ./invent { StarCount }
 import ./maker { Made, Obstacle, Order }
 import ./pattern { Pattern }
 import ./pattern_file
+import ./puzzle { Puzzle }
 import ./rules { Length, Rules, max_stars, star_gap, usual_rules }
 import ./sheet
 
@@ -56,6 +57,10 @@ fn report(exit_code: u8, message: Str) -> u8 {
 }
 
 fn run(options: Options) {
+  // A refused order saves nothing.
+  claim before save(_, _, _) { make returned _ }
+  claim never uses files except [io.read_text, save]
+
   supplied = if options.file is some(file) { read_patterns(file) } else { List<Pattern>() }
 
   // A fresh seed is short, so that it's easy to copy from a printed sheet.
@@ -79,7 +84,19 @@ fn read_patterns(file: cli.File) -> List<Pattern> {
   patterns
 }
 
+spec fn follows(puzzle: Puzzle, options: Options) -> Bool {
+  puzzle.rules.min_size == options.min_size
+    and puzzle.rules.max_size == options.max_size
+    and puzzle.rules.tolerance == options.tolerance
+    and puzzle.rules.miss == options.miss
+    and puzzle.sky.field.size == options.field
+    and every hidden in puzzle.sky.hidden { hidden.decoys.size == options.decoys }
+}
+
 fn make(options: Options, take patterns: List<Pattern>, seed: u64) -> Made uses nothing {
+  // The puzzle is made and checked by the numbers on the command line.
+  claim if succeeds { follows(result.puzzle, options) }
+
   Options { min_size, max_size, tolerance, miss, decoys, field, .. } = options
   rules = Rules { min_size, max_size, tolerance, miss }
   count = options.invent else (if patterns.is_empty() { 3 } else { 0 })

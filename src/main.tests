@@ -1,4 +1,6 @@
 // These tests run the real main on a simulated machine.
+import codec
+import sha256
 import server/scenarios { CommandResult, check_concurrent, read_file, run_command }
 
 const kite = "Kite: 0,0 14,7 20,0 12,-5 0,0\n"
@@ -17,6 +19,18 @@ fn with_tool(scene: fn()) {
 }
 
 fn saved(path: Str) -> Text { read_file(path) else panic("it wasn't saved") }
+
+// Returns the place and size of each star that the command draws in the chart.
+fn stars_for(arguments: Str) -> List<Text> {
+  expect run_command("-o out {arguments}").exit_code == 0
+  sky = saved("out/sky.svg")
+  var stars = List<Text>()
+  for line in sky.cut_text(`class="card"`).0.lines() {
+    if line.cut_text(`class="star" `).1 is some(rest) { stars.push(rest.cut_text(" fill").0) }
+  }
+
+  stars
+}
 
 test "saves a sky and a key for a supplied pattern" with scenarios {
   with_tool(() => {
@@ -47,6 +61,25 @@ test "the printed seed makes the same puzzle again" with scenarios {
     expect run_command("-o again --seed {seed}").exit_code == 0
     expect saved("again/sky.svg") == saved("first/sky.svg")
     expect saved("again/key.svg") == saved("first/key.svg")
+  })
+}
+
+test "each seed has its own sky, and a run without one gets a new one" with scenarios {
+  (first, second) = each(("--seed 1", "--seed 2"), ("--seed 1", "--seed 4294967297"), ("", ""))
+  with_tool(() => { expect stars_for(first) != stars_for(second) })
+}
+
+test "the theme doesn't change the puzzle" with scenarios {
+  with_tool(() => {
+    expect stars_for("--seed 1 --theme paper") == stars_for("--seed 1")
+  })
+}
+
+// If this has to change, the number on a sheet that's already printed no longer makes its key.
+test "a seed makes the puzzle that it always has" with scenarios {
+  with_tool(() => {
+    digest = codec.hex(sha256.sha256(stars_for("--seed 1").join("\n")))
+    expect digest == "dcf88fc7401ddf1b4c412916bde56f43215fe5d54b0c294698383052bfd8b3d3"
   })
 }
 
@@ -99,4 +132,31 @@ test "two runs that save in one folder leave a sky and a key that belong togethe
   (first, second) = if is_swapped { (2, 1) } else { (1, 2) }
   small = "kite.txt -o out --decoys 0 --field 0"
   with_tool(() => check_concurrent("{small} --seed {first}", "{small} --seed {second}"))
+}
+
+test "a run that's cut short never leaves a sky with the wrong key" with scenarios {
+  small = "kite.txt --decoys 0 --field 0"
+  with_tool(() => {
+    for arguments in ["-o old --seed 1", "-o new --seed 2", "-o out --seed 1"] {
+      expect run_command("{small} {arguments}").exit_code == 0
+    }
+
+    outcome = simulate(() => run_command("{small} -o out --seed 2"))
+    sky = saved("out/sky.svg")
+    origin = if sky == saved("old/sky.svg") { "old" } else { "new" }
+    expect sky == saved("{origin}/sky.svg")
+
+    key = read_file("out/key.svg")
+    expect key is none or key == saved("{origin}/key.svg")
+    if outcome.exit_code == 0 { expect origin == "new" and key is not none }
+  })
+}
+
+test "a refusal leaves an earlier sky and key as they were" with scenarios {
+  with_tool(() => {
+    expect run_command("kite.txt -o out --seed 1").exit_code == 0
+    earlier = (saved("out/sky.svg"), saved("out/key.svg"))
+    expect run_command("twice.txt -o out --seed 1").exit_code == 1
+    expect (saved("out/sky.svg"), saved("out/key.svg")) == earlier
+  })
 }
