@@ -5,7 +5,7 @@ import ./pattern { Pattern }
 import ./point { Point }
 import ./pose { Figure, Pose }
 import ./puzzle { Puzzle, check_miss, has_room }
-import ./rules { Rules, sky_radius }
+import ./rules { Rules, page_reach, sky_radius }
 import ./search { lookalikes }
 import ./sky { Decoy, Hidden, Sky }
 
@@ -173,7 +173,11 @@ fn Maker.random_decoy(edit self, pattern: Pattern) -> Decoy? {
   var figure = try @random_figure(pattern)
   stray = @rng.below(pattern.stars.size)
   distance = F64(@rules.miss) * (1.0 + @rng.float() / 2.0)
-  figure.stars[stray] = figure.stars[stray].plus(Point.polar(distance, @rng.float() * tau))
+  place = figure.stars[stray]
+  figure.stars[stray] = place.plus(Point.polar(distance, @rng.float() * tau))
+
+  // The empty place may be outside the sky, but the key has to be able to show it.
+  if max(place.x.abs(), place.y.abs()) > page_reach { return none }
 
   others = @sky.stars()
   if not has_room(figure.stars, others) or figure.stars.any(star => @spoils_decoy(star)) {

@@ -77,6 +77,15 @@ test "a decoy that can't miss by enough is refused" {
   expect make(order, random.new(1)) fails Obstacle.no_room_for_decoy("Kite")
 }
 
+test "a decoy's empty place stays on the page, however far it misses" {
+  rules = Rules { ..usual_rules, miss: 200 }
+  order = Order { patterns: [kite()], decoys: 2, field: 0, rules }
+  for decoy in make(order, random.new(each(0..30))).puzzle.sky.hidden[0].decoys {
+    place = decoy.figure.pose.place(kite().stars[decoy.stray])
+    expect place.x.abs() <= 565 and place.y.abs() <= 565
+  }
+}
+
 test "a field that can't be kept clean is refused" {
   expect make(Order { ..usual_order(), field: 1_000_000 }, random.new(1)) fails :field_is_full(_)
 }

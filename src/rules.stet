@@ -5,6 +5,9 @@ import ./pose { Matching }
 pub const sky_radius = 500
 pub const sky_width = 2 * sky_radius
 
+// The page has room for a mark this far from the sky's center, in x and in y.
+pub const page_reach = 565
+
 // Stars are kept more than this far apart, so that no two of them blur into one.
 pub const star_gap = 16
 

@@ -148,6 +148,7 @@ def check_decoy(card, decoy, miss, chart, order):
     [(stray, place)] = lines_in(miss)
     assert stray in stars and stars <= set(sky)
     assert center(miss.find("{*}circle")) == place
+    assert 5 <= place.real <= 1155 and 5 <= place.imag <= 1195, "it's off the page, or under a card"
 
     # The key rounds the empty place to whole units.
     assert min(abs(star - place) for star in sky) > order.miss - 0.5**0.5
@@ -253,6 +254,10 @@ check("--seed 1 --invent 1 --field 250", patterns=1, decoys=2)
 # When cards were rounded to whole units, one of these missed its answer, and one had extra copies.
 check("--seed 23 --tolerance 1", patterns=3, decoys=2)
 check("--seed 35 --stars 3 --decoys 3 --max-size 560 --tolerance 2 --miss 16", patterns=3, decoys=3)
+
+# One of this key's empty places used to be off the page.
+wide = "--tolerance 6 --miss 96 --min-size 40 --max-size 1000"
+check(f"--seed 883237 {wide} --decoys 4 --field 0 --invent 1 --stars 8", patterns=1, decoys=4)
 
 # Small cards and large answers magnify any error in a card the most.
 for seed in range(4):
