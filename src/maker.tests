@@ -27,6 +27,41 @@ test "answers keep away from each other when there's room" {
   }
 }
 
+test "answers and decoys come at all angles and sizes, and any star may be the stray" {
+  // The kite won't do here. Its head is so far from the rest that resizing would hide its miss.
+  diamond = shape("Diamond", [(0, 0), (200, 0), (100, 90), (90, -95)])
+  order = Order { patterns: [diamond], decoys: 1, field: 0, rules: usual_rules }
+  skies = List.filled_by(100, seed => make(order, random.new(seed)).puzzle.sky)
+  decoys = skies.map(sky => sky.hidden[0].decoys[0])
+  expect Set.of(decoys.map(decoy => decoy.stray)).size == 4
+
+  for figures in [skies.map(sky => sky.hidden[0].answer), decoys.map(decoy => decoy.figure)] {
+    spans = figures.map(figure => figure.stars[1].minus(figure.stars[0]))
+    octants = spans.map(span => (span.x > 0, span.y > 0, span.x.abs() > span.y.abs()))
+    expect Set.of(octants).size == 8
+    for size in 160..320 by 40 {
+      expect spans.any(span => span.has_length_in(size, size + 40))
+    }
+  }
+}
+
+type SmallestSize = Int where 100 <= it <= 500
+type Tolerance = Int where 1 <= it <= 8
+
+// A sky that broke a rule would panic in the final check.
+test "any small order is met or refused" (
+  seed: u32,
+  drawing: [(i8, i8); 4],
+  min_size: SmallestSize,
+  tolerance: Tolerance,
+) {
+  pattern = Pattern("Any", drawing.map(((x, y)) => Point(x, y)), []) else kite()
+  rules = Rules { min_size, max_size: 2 * min_size, tolerance, miss: max(6 * tolerance, 16) }
+  order = Order { patterns: [pattern], decoys: 1, field: 8, rules }
+  made = make(order, random.new(seed)) catch _ { return }
+  expect made.puzzle.stars.size == 4 + 4 + 8
+}
+
 test "the seed decides the puzzle" {
   first = make(usual_order(), random.new(1))
   expect make(usual_order(), random.new(1)) == first

@@ -18,6 +18,9 @@ pub type Pattern {
 } where head < stars.size, tail < stars.size
   claim is_farthest_pair(@stars, @head, @tail)
 
+  // The search divides by the size.
+  claim @stars.size >= 3 and @stars[@head] != @stars[@tail]
+
 pub spec fn is_farthest_pair(stars: [Point], head: Int, tail: Int) -> Bool {
   0 <= head < stars.size and 0 <= tail < stars.size and every a in stars {
     every b in stars {
