@@ -59,8 +59,6 @@ pub fn make(order: Order, take rng: Rng) -> Made uses nothing {
   }
 
   for i in 0..order.patterns.size {
-    invariant has_decoys_up_to(maker.sky, order, i, 0)
-
     for planted in 0..order.decoys {
       invariant has_decoys_up_to(maker.sky, order, i, planted)
 
