@@ -6,7 +6,7 @@
 - **Does a symmetric pattern appear more than once?** A square fits its own four stars in four ways. That counts as one appearance, since the stars are the same.
 
 ## Rules that must always hold
-1. Every pattern on the sheet is really in the sky, at one of the stated sizes, where the key shows it.
+1. Every pattern, exactly as its card draws it, is really in the sky, at one of the stated sizes, where the key shows it.
 2. No pattern is there a second time, within the stated sizes and tolerance.
 3. Every decoy has one star out of place, by a distance that I can see.
 4. Breaking up an accidental copy never takes a star from a real answer.
@@ -19,6 +19,7 @@
 - The order is met in full or refused, and a refusal saves nothing. The maker gives up after a fixed number of tries, so near the limit another seed may work. At the usual settings, six patterns or 200 field stars fit, and ten patterns seldom do.
 - All stars are more than 16 units apart. Answers and decoys share no stars.
 - The anchors of every answer and decoy are drawn bright, as is about one field star in ten. Brightness is only a hint, and plays no part in matching.
-- A decoy's stray star is off by between one and about one and a half times `--miss`.
+- A decoy's stray star is off by between one and about one and a half times `--miss`. Its empty place may be outside the sky, but is always on the page and clear of the cards.
+- A star is never the stray if resizing the pattern would hide its miss, as with one that's far from all the others.
 - `--miss` is at least 16, and at least six times `--tolerance`. `--min-size` is less than `--max-size`.
 - The output folder is made if it's missing, and an earlier sky and key there are replaced. A run that's cut short may leave a sky with no key, but never with the wrong one.
