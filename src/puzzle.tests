@@ -82,3 +82,17 @@ test "a decoy that would fit at twice the tolerance is refused" {
   expect Puzzle(sky, Rules { ..usual_rules, tolerance: 4 }) is none
   expect Puzzle(sky, Rules { ..usual_rules, tolerance: 2 }) is not none
 }
+
+test "a small tolerance doesn't let a decoy come too close to see" {
+  comet = shape("Comet", [(0, 0), (30, 20), (30, -15), (200, 0)])
+  decoy = decoy_of(comet, 3, Point(40, 0))
+
+  // A larger comet comes within 5 of each of the decoy's stars, which is a bright dot's radius.
+  larger = Pose { turn: Point(120, 0), shift: Point(-30_380, 24_950), divisor: 100 }
+  expect larger.fits(decoy.figure.stars, comet, Matching { ..usual_rules.matching(), tolerance: 5 })
+
+  hidden = Hidden { pattern: comet, answer: Figure { stars: comet.stars, pose: unmoved } }
+  rules = Rules { ..usual_rules, tolerance: 1 }
+  expect Puzzle(Sky { hidden: [hidden] }, rules) is not none
+  expect Puzzle(Sky { hidden: [Hidden { ..hidden, decoys: [decoy] }] }, rules) is none
+}
