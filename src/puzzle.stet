@@ -43,6 +43,10 @@ spec fn twice_as_loose(rules: Rules) -> Matching {
   Matching { min_size: 0, max_size: 1000, tolerance: 2 * rules.tolerance }
 }
 
+// A bright star's dot has a radius of 5. Whatever the tolerance, a pattern that comes this close to
+// every star looks like a fit.
+spec fn as_it_looks() -> Matching { Matching { min_size: 0, max_size: 1000, tolerance: 5 } }
+
 spec fn is_fair(hidden: Hidden, stars: [Point], rules: Rules) -> Bool {
   hidden.answer.is_copy_among(stars, hidden.pattern, as_stated(rules))
     and hidden.is_only_copy(stars, as_stated(rules))
@@ -71,6 +75,9 @@ pub spec fn misses_visibly(decoy: Decoy, pattern: Pattern, stars: [Point], rules
     }
     and every figure: Figure {
       not figure.is_copy_among(decoy.figure.stars, pattern, twice_as_loose(rules))
+    }
+    and every figure: Figure {
+      not figure.is_copy_among(decoy.figure.stars, pattern, as_it_looks())
     }
 }
 
