@@ -33,7 +33,7 @@ It exits with 1 if it can't make the puzzle, and says what to change. It exits w
 **Checked on every run,** before anything is drawn, by a check that's proved to pass only if these hold (src/puzzle.stet). They're about the puzzle in memory, and not the saved pictures.
 - Each answer is a copy of its pattern, and no copy uses any other star.
 - Each decoy has all its stars in place but one, and no star at all is within `--miss` of the empty place.
-- No decoy fits its pattern even at twice the tolerance, at any size up to the sky's width.
+- No decoy fits its pattern even at twice the tolerance, or within 5 units (a bright dot's radius), at any size up to the sky's width.
 - The stars to draw are exactly the answers, the decoys and the field, listed by position. All are inside the sky and more than 16 apart, so no two figures share one.
 
 **Only tested:**

@@ -72,8 +72,8 @@ test "a decoy that's nearly a larger copy is refused" {
 }
 
 test "a decoy that would fit at twice the tolerance is refused" {
-  // Nudged and resized, the pattern comes within about 7 of each of the decoy's stars.
-  roof = shape("Roof", [(0, 0), (90, 20), (200, 0)])
+  // Nudged and resized, the pattern comes within about 7.7 of each of the decoy's stars.
+  roof = shape("Roof", [(0, 0), (90, 60), (200, 0)])
   answer = Figure { stars: roof.stars, pose: unmoved }
   sky = Sky {
     hidden: [Hidden { pattern: roof, answer, decoys: [decoy_of(roof, 2, Point(31, 0))] }],

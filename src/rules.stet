@@ -11,6 +11,9 @@ pub const page_reach = 565
 // Stars are kept more than this far apart, so that no two of them blur into one.
 pub const star_gap = 16
 
+// An eye can't be sure of an error that's no more than a bright dot's radius.
+const unseen_error = 5
+
 // No sky has more stars than this, since each takes up a disc that's as wide as the gap.
 pub const max_stars = (sky_width + star_gap).pow(2) / star_gap.pow(2)
 
@@ -28,5 +31,5 @@ pub fn Rules.matching(self) -> Matching {
 // Nudging and resizing a pattern can share a stray star's error among the other stars, and so hide
 // it. A decoy therefore has to fail this much kinder test too.
 pub fn Rules.lenient_matching(self) -> Matching {
-  Matching { min_size: 0, max_size: sky_width, tolerance: 2 * @tolerance }
+  Matching { min_size: 0, max_size: sky_width, tolerance: max(2 * @tolerance, unseen_error) }
 }
