@@ -96,3 +96,12 @@ test "a small tolerance doesn't let a decoy come too close to see" {
   expect Puzzle(Sky { hidden: [hidden] }, rules) is not none
   expect Puzzle(Sky { hidden: [Hidden { ..hidden, decoys: [decoy] }] }, rules) is none
 }
+
+test "a decoy has to miss by the stated distance with the pattern turned around too" {
+  belt = shape("Belt", [(0, 0), (70, 0), (200, 0)])
+  hidden = Hidden { pattern: belt, answer: Figure { stars: belt.stars, pose: unmoved } }
+
+  // Turned around on the same two anchors, the belt has its middle star at 130.
+  off = each(27, 30, 31)
+  expect passes(Hidden { ..hidden, decoys: [decoy_of(belt, 1, Point(60, off))] }) == (off > 30)
+}
