@@ -42,14 +42,20 @@ def mean(values, weights):
     return sum(value * weight for value, weight in zip(values, weights)) / sum(weights)
 
 
-def errors_of_best_fit(pattern, stars, weights, low=0, high=math.inf):
-    """Returns how far off each star is under the best turn, shift and scale from `low` to `high`."""
-    own = [star - mean(pattern, weights) for star in pattern]
-    seen = [star - mean(stars, weights) for star in stars]
+def best_pose(pattern, stars, weights, low=0, high=math.inf):
+    """Returns the best turn, shift and scale from `low` to `high`, as a function of a star."""
+    own_middle, middle = mean(pattern, weights), mean(stars, weights)
+    own = [star - own_middle for star in pattern]
+    seen = [star - middle for star in stars]
     turn = mean([b * a.conjugate() for a, b in zip(own, seen)], weights)
     scale = abs(turn) / mean([abs(a) ** 2 for a in own], weights)
     turn = cmath.rect(min(max(scale, low), high), cmath.phase(turn))
-    return [abs(a * turn - b) for a, b in zip(own, seen)]
+    return lambda star: (star - own_middle) * turn + middle
+
+
+def errors_of_best_fit(pattern, stars, weights, low=0, high=math.inf):
+    place = best_pose(pattern, stars, weights, low, high)
+    return [abs(place(own) - star) for own, star in zip(pattern, stars)]
 
 
 def root_mean_square(errors, weights):
@@ -141,6 +147,22 @@ def check_answer(card, answer, chart, order):
     return ringed
 
 
+def check_every_miss(pattern, stars, order):
+    """Whichever of a decoy's stars the pattern is fitted to, the last is off by the stated miss."""
+    low, high, tolerance = scales_and_tolerance(pattern, order)
+    for odd in pattern:
+        rest = [own for own in pattern if own != odd]
+        for chosen in copies(rest, stars, low, high, tolerance):
+            place = best_pose(rest, chosen, [1] * len(rest), low, high)
+            worst = max(abs(place(own) - star) for own, star in zip(rest, chosen))
+            if worst <= tolerance:
+                # The last place is only known as well as the rest fit, and to the nearest unit.
+                doubt = 2 * worst * size_of(pattern) / size_of(rest) + 0.5**0.5
+                [spare] = stars - set(chosen)
+                miss = abs(place(odd) - spare)
+                assert miss > order.miss - doubt, f"a decoy misses by only {miss:.1f}"
+
+
 def check_decoy(card, decoy, miss, chart, order):
     """Returns the decoy's stars."""
     pattern, sky, lines = stars_in(card), stars_in(chart), lines_in(decoy)
@@ -163,7 +185,8 @@ def check_decoy(card, decoy, miss, chart, order):
     assert figures, "it's no near miss"
     assert any(is_drawn_like(card, figure, lines, bright_stars_in(chart)) for figure in figures)
 
-    loose = 0, 1000 / size_of(pattern), 2 * order.tolerance
+    check_every_miss(pattern, stars, order)
+    loose = 0, 1000 / size_of(pattern), max(2 * order.tolerance, 5)
     assert not any(fits(pattern, copy, *loose) for copy in copies(pattern, stars, *loose))
     return stars
 
@@ -263,3 +286,13 @@ check(f"--seed 883237 {wide} --decoys 4 --field 0 --invent 1 --stars 8", pattern
 for seed in range(4):
     large = "--invent 6 --min-size 900 --max-size 1000 --tolerance 1 --decoys 1 --field 0"
     check(f"--seed {seed} {large}", patterns=6, decoys=1)
+
+# Triangles, and patterns that are symmetric but for one star, fit their decoys in several ways.
+with open("lopsided.txt", "w") as file:
+    file.write("House: 0,0 4,0 4,4 0,4 0,0 1.5,1.8\nSword: 0,0 5,0 10,0 / 5,0 3.5,1\n")
+
+for seed in range(4):
+    for tolerance, miss in [(1, 16), (1, 100), (4, 30), (4, 60)]:
+        limits = f"--seed {seed} --tolerance {tolerance} --miss {miss} --field 0"
+        check(f"{limits} --stars 3 --invent 2", patterns=2, decoys=2)
+        check(f"{limits} lopsided.txt", patterns=2, decoys=2)
