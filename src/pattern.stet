@@ -65,6 +65,18 @@ fn farthest_pair(stars: [Point]) -> (Size, Size) {
   (head, tail)
 }
 
+// Whichever star is left out, the farthest pair of the rest is one of these.
+pub fn Pattern.pinning_pairs(self) -> List<(Point, Point)> {
+  var pairs: List<(Point, Point)> = [(@stars[@head], @stars[@tail])]
+  for anchor in [@head, @tail] {
+    rest = @stars[..anchor] + @stars[anchor + 1..]
+    (first, second) = farthest_pair(rest)
+    pairs.push((rest[first], rest[second]))
+  }
+
+  pairs
+}
+
 // The step from the head to the tail.
 pub fn Pattern.span(self) -> Point { @stars[@tail].minus(@stars[@head]) }
 

@@ -60,6 +60,13 @@ pub fn Pose.new(pattern: Pattern, center: Point, size: F64, angle: F64) -> Pose 
   Pose { turn, shift: center.scaled(precision).minus(middle), divisor: precision }
 }
 
+// Takes two different stars of a pattern exactly to `from` and `to`.
+pub fn Pose.pinned(first: Point, second: Point, from: Point, to: Point) -> Pose {
+  divisor = second.squared_distance(first)
+  turn = to.minus(from).times(second.minus(first).mirrored())
+  Pose { turn, shift: from.scaled(divisor).minus(first.times(turn)), divisor }
+}
+
 // Returns where the pose takes one of the pattern's own stars, to the nearest whole unit.
 pub fn Pose.place(self, own: Point) -> Point { own.times(@turn).plus(@shift).divided(@divisor) }
 

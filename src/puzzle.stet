@@ -3,6 +3,7 @@ import ./exact { between, vector }
 import ./pattern { Pattern }
 import ./point { Point }
 import ./pose { Figure, Matching, has_stated_size, lands_within }
+import ./refit { has_closer_fit }
 import ./rules { Rules, sky_radius, star_gap }
 import ./search { lookalikes }
 import ./sky { Decoy, Hidden, Sky }
@@ -132,6 +133,7 @@ pub fn check_miss(decoy: Decoy, pattern: Pattern, stars: [Point], rules: Rules) 
   }
 
   lookalikes(decoy.figure.stars, pattern, rules.lenient_matching()).is_empty()
+    and not has_closer_fit(decoy, pattern, rules)
 }
 
 // Whether the new stars are all inside the sky, and clear of each other and of the others.

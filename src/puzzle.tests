@@ -79,8 +79,10 @@ test "a decoy that would fit at twice the tolerance is refused" {
     hidden: [Hidden { pattern: roof, answer, decoys: [decoy_of(roof, 2, Point(31, 0))] }],
   }
 
-  expect Puzzle(sky, Rules { ..usual_rules, tolerance: 4 }) is none
-  expect Puzzle(sky, Rules { ..usual_rules, tolerance: 2 }) is not none
+  // That fit is too large to be a stated size, so nothing else is wrong with the decoy.
+  rules = Rules { ..usual_rules, max_size: 200 }
+  expect Puzzle(sky, Rules { ..rules, tolerance: 4 }) is none
+  expect Puzzle(sky, Rules { ..rules, tolerance: 2 }) is not none
 }
 
 test "a small tolerance doesn't let a decoy come too close to see" {

@@ -1,0 +1,33 @@
+import ./pose { Figure }
+import ./rules { usual_rules }
+import ./samples { shape, unmoved }
+
+fn decoy_of(pattern: Pattern, stray: Size, moved_to: Point) -> Decoy {
+  var stars = pattern.stars
+  stars[stray] = moved_to
+  Decoy { figure: Figure { stars, pose: unmoved }, stray }
+}
+
+test "a triangle's miss is measured from each of its sides" {
+  // Pinned to the stray star and the other anchor, the roof's peak is only 20 off.
+  roof = shape("Roof", [(0, 0), (80, 60), (200, 0)])
+  miss = each(19, 20)
+  expect has_closer_fit(decoy_of(roof, 2, Point(240, 0)), roof, Rules { ..usual_rules, miss })
+    == (miss == 20)
+}
+
+test "the star that's left out may be either anchor" {
+  // The cup's three stars fit as well when the ladle is turned around.
+  (stars, handle) =
+    each(([(0, -40), (0, 0), (0, 40), (20, 160)], 3), ([(20, 160), (0, -40), (0, 0), (0, 40)], 0))
+  ladle = shape("Ladle", stars)
+  off = each(30, 31)
+  decoy = decoy_of(ladle, handle, Point(-20 - off, -160))
+  expect has_closer_fit(decoy, ladle, Rules { ..usual_rules, tolerance: 1 }) == (off == 30)
+}
+
+test "a closer fit that's far outside the stated sizes doesn't count" {
+  roof = shape("Roof", [(0, 0), (80, 60), (200, 0)])
+  rules = Rules { ..usual_rules, min_size: 190, max_size: 210 }
+  expect not has_closer_fit(decoy_of(roof, 2, Point(240, 0)), roof, rules)
+}
