@@ -14,6 +14,7 @@ fn with_tool(scene: fn()) {
     ("twice.txt", twice),
     ("short.txt", short),
     ("empty.txt", "# Nothing yet"),
+    ("double.txt", "Double: 0,0 0,100 1.9,99 / 0,0 30,40"),
   ]
   scenarios.run(main, autostart: false, files: files, scene)
 }
@@ -108,6 +109,16 @@ test "a refusal gives its reason, and saves nothing" with scenarios {
     expect outcome.exit_code == exit_code and outcome.stdout == ""
     expect outcome.stderr.contains(reason)
     expect read_file("out/sky.svg") is none and read_file("out/key.svg") is none
+  })
+}
+
+test "a double star is refused only if its card is too small to show both" with scenarios {
+  order = "double.txt -o out --seed 1 --min-size 500 --max-size 1000 --decoys 0 --field 0"
+  with_tool(() => {
+    outcome = run_command("{order} --invent 2")
+    expect outcome.exit_code == 1 and read_file("out/sky.svg") is none
+    expect outcome.stderr.contains("two stars of Double would blur together on its card")
+    expect run_command(order).exit_code == 0
   })
 }
 
