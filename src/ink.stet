@@ -1,6 +1,7 @@
 // Colors, and the SVG marks that the pictures are made of. Here y grows downward, as on a page.
 import markup
 import ./pattern { Line }
+import ./point { Point }
 
 // A card's stars fall between whole units, and rounding them would change the pattern's shape.
 pub type Coordinate = Decimal(4)
@@ -45,6 +46,21 @@ pub table Brightness | radius: Str {
   middling           | "3.6"
   bright             | "5"
 }
+
+// This leaves a little room between a bright dot and a middling one.
+const dot_gap = 9
+
+pub fn are_apart(stars: [Spot]) -> Bool {
+  points = stars.map(star => Point(star.x.units, star.y.units))
+  for i, point in points {
+    if not point.is_clear_of(points[..i], whole(dot_gap).units) { return false }
+  }
+
+  true
+}
+
+expect are_apart([Spot(0, 0), Spot(50, 0), Spot(9, 1)])
+expect not are_apart([Spot(0, 0), Spot(50, 0), Spot(0, 9)])
 
 pub fn star(at: Spot, brightness: Brightness, theme: Theme) -> Html {
   dot: Html = """

@@ -15,6 +15,9 @@ data Area { corner: Point, width: Int, height: Int }
 const panel = Area { corner: Point(1160, 135), width: 500, height: 810 }
 const card_gap = 12
 
+// A star that's lost under another would have the reader looking for the wrong pattern.
+type CardStars = List<Spot> where ink.are_apart(it)
+
 pub fn svg(puzzle: Puzzle, view: View, seed: u64, theme: Theme) -> Text uses nothing {
   page_around(chart.draw(puzzle, view, theme), puzzle, view, seed, theme)
 }
@@ -129,7 +132,8 @@ fn draw_card(pattern: Pattern, index: Size, area: Area, theme: Theme) -> Html {
   width = area.width * max(side, 220) / side
   height = area.height * max(side, 220) / side
 
-  stars = fit(pattern.stars, Area { corner: Point(26, 66), width: width - 52, height: height - 90 })
+  inside = Area { corner: Point(26, 66), width: width - 52, height: height - 90 }
+  stars: CardStars = fit(pattern.stars, inside)
   marks = List.filled_by(stars.size, i => {
     ink.star(
       stars[i],
