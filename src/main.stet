@@ -3,6 +3,7 @@ import cli
 import io
 import random
 import system
+import ./chart { View }
 import ./ink { Theme }
 import ./invent { StarCount }
 import ./maker { Made, Obstacle, Order }
@@ -59,6 +60,7 @@ fn report(exit_code: u8, message: Str) -> u8 {
 fn run(options: Options) {
   // A refused order saves nothing.
   claim before save(_, _, _) { make returned _ }
+  claim before draw(_, _, _, _) { save never called }
   claim never uses files except [io.read_text, save]
 
   supplied = if options.file is some(file) { read_patterns(file) } else { List<Pattern>() }
@@ -66,8 +68,8 @@ fn run(options: Options) {
   // A fresh seed is short, so that it's easy to copy from a printed sheet.
   seed = options.seed else u64(Random.below(1_000_000))
   made = make(options, supplied, seed)
-  sky = sheet.svg(made.puzzle, :sky, seed, options.theme)
-  key = sheet.svg(made.puzzle, :key, seed, options.theme)
+  sky = draw(made.puzzle, :sky, seed, options.theme)
+  key = draw(made.puzzle, :key, seed, options.theme)
   save(options, sky, key) catch io.Error(e) { fail Failure.not_saved("{e.unquoted()}") }
 
   Console.print(summary(made, seed))
@@ -133,6 +135,15 @@ fn explain(obstacle: Obstacle) -> Text {
         + "try fewer patterns or decoys, less similar patterns or a smaller --tolerance"
     :field_is_full(stars) => "only {stars} field stars fit without crowding or accidental copies: "
       + "try a smaller --field or --tolerance, or patterns with more stars"
+  }
+}
+
+fn draw(puzzle: Puzzle, view: View, seed: u64, theme: Theme) -> Text {
+  sheet.svg(puzzle, view, seed, theme) catch blurred {
+    fail Failure.impossible(
+      "two stars of {blurred.pattern} would blur together on its card: "
+        + "try fewer patterns, or fewer stars"
+    )
   }
 }
 

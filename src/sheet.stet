@@ -18,6 +18,9 @@ const card_gap = 12
 // A star that's lost under another would have the reader looking for the wrong pattern.
 type CardStars = List<Spot> where ink.are_apart(it)
 
+// This pattern's card is too small to show all of its stars.
+pub data Blurred { pattern: Text }
+
 pub fn svg(puzzle: Puzzle, view: View, seed: u64, theme: Theme) -> Text uses nothing {
   page_around(chart.draw(puzzle, view, theme), puzzle, view, seed, theme)
 }
@@ -133,7 +136,7 @@ fn draw_card(pattern: Pattern, index: Size, area: Area, theme: Theme) -> Html {
   height = area.height * max(side, 220) / side
 
   inside = Area { corner: Point(26, 66), width: width - 52, height: height - 90 }
-  stars: CardStars = fit(pattern.stars, inside)
+  stars = CardStars.of(fit(pattern.stars, inside)) else fail Blurred { pattern: pattern.name }
   marks = List.filled_by(stars.size, i => {
     ink.star(
       stars[i],
