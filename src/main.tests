@@ -1,7 +1,7 @@
 // These tests run the real main on a simulated machine.
 import codec
 import sha256
-import server/scenarios { CommandResult, check_concurrent, read_file, run_command }
+import server/scenarios { CommandResult, check_concurrent, main_host, read_file, run_command }
 
 const kite = "Kite: 0,0 14,7 20,0 12,-5 0,0\n"
 
@@ -169,5 +169,15 @@ test "a refusal leaves an earlier sky and key as they were" with scenarios {
     earlier = (saved("out/sky.svg"), saved("out/key.svg"))
     expect run_command("twice.txt -o out --seed 1").exit_code == 1
     expect (saved("out/sky.svg"), saved("out/key.svg")) == earlier
+  })
+}
+
+test "a full disk leaves an earlier sky its key" with scenarios {
+  with_tool(() => {
+    expect run_command("kite.txt -o out --seed 1").exit_code == 0
+    earlier = (saved("out/sky.svg"), saved("out/key.svg"))
+    main_host().edit_disk(disk => { disk.free_bytes = 0 })
+    expect run_command("kite.txt -o out --seed 2").exit_code == 3
+    expect read_file("out/sky.svg") == earlier.0 and read_file("out/key.svg") == earlier.1
   })
 }
