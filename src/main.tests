@@ -181,3 +181,41 @@ test "a full disk leaves an earlier sky its key" with scenarios {
     expect read_file("out/sky.svg") == earlier.0 and read_file("out/key.svg") == earlier.1
   })
 }
+
+type DiskLimit = free_bytes(Int) | file_size(Int) | denied(Text)
+
+test "wherever the disk refuses a write, the folder is left with one whole puzzle" with scenarios {
+  limits = List.filled_by(50, i => DiskLimit.free_bytes(500 * i))
+    + List.filled_by(25, i => DiskLimit.file_size(500 * i))
+    + [DiskLimit.denied("out/sky.svg"), :denied("out/key.svg")]
+  limit = each(limits)
+  small = "kite.txt --decoys 0 --field 0"
+  with_tool(() => {
+    for arguments in ["-o old --seed 1", "-o new --seed 2", "-o out --seed 1"] {
+      expect run_command("{small} {arguments}").exit_code == 0
+    }
+
+    (sky_size, key_size) = (saved("new/sky.svg").size, saved("new/key.svg").size)
+    has_room = match limit {
+      :free_bytes(bytes) => bytes >= sky_size + key_size
+      :file_size(bytes) => bytes >= max(sky_size, key_size)
+      :denied(_) => false
+    }
+
+    main_host().edit_disk(disk => {
+      match limit {
+        :free_bytes(bytes) => disk.free_bytes = bytes
+        :file_size(bytes) => disk.max_file_size = bytes
+        :denied(path) => disk.denied = [path]
+      }
+    })
+
+    exit_code = run_command("{small} -o out --seed 2").exit_code
+    expect exit_code == 0 or (exit_code == 3 and not has_room)
+    origin = if exit_code == 0 { "new" } else { "old" }
+    expect read_file("out/key.svg") == saved("{origin}/key.svg")
+    expect read_file("out/sky.svg") == saved("{origin}/sky.svg")
+    paths = main_host().edit_disk(disk => disk.files.keys())
+    expect paths.count(path => path.starts_with("out/")) == 2
+  })
+}
