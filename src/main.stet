@@ -151,19 +151,39 @@ fn save(options: Options, sky: Str, key: Str) {
   folder = options.out.path()
   sky_path: Path = "{folder}/sky.svg"
   key_path: Path = "{folder}/key.svg"
+  sky_draft: Path = "{folder}/.sky.draft"
+  key_draft: Path = "{folder}/.key.draft"
   io.make_folders(folder)
-  if options.file is some(file)
-      and (io.is_same_file(file.path(), sky_path) or io.is_same_file(file.path(), key_path)) {
-    fail Failure.bad_input("saving would overwrite {file.text()}")
+  for path in [sky_path, key_path, sky_draft, key_draft] {
+    if options.file is some(file) and io.is_same_file(file.path(), path) {
+      fail Failure.bad_input("saving would overwrite {file.text()}")
+    }
   }
 
   // Two runs take turns, so that one's sky can't end up with the other's key.
   _lock = io.lock("{folder}/")
 
+  // Both are written before either is replaced, so that a full disk spares the earlier puzzle.
+  {
+    write_draft(sky_path, sky, sky_draft)
+    write_draft(key_path, key, key_draft)
+  } catch e {
+    io.remove(sky_draft)
+    fail e
+  }
+
   // The old key goes first, so that a run that's cut short can't leave it beside the new sky.
   io.remove(key_path)
-  io.save(sky_path, sky)
-  io.save(key_path, key)
+  io.rename(sky_draft, sky_path)
+  io.rename(key_draft, key_path)
+}
+
+fn write_draft(path: Path, text: Str, draft: Path) {
+  // A rename would replace even a file that's read-only.
+  if io.exists(path) { _ = io.open_to_write(path) }
+
+  io.remove(draft)  // A run that was cut short may have left one.
+  io.stage(path, text, at: draft)
 }
 
 fn summary(made: Made, seed: u64) -> Text {

@@ -160,6 +160,10 @@ test "a run that's cut short never leaves a sky with the wrong key" with scenari
     key = read_file("out/key.svg")
     expect key is none or key == saved("{origin}/key.svg")
     if outcome.exit_code == 0 { expect origin == "new" and key is not none }
+
+    // What it left behind doesn't stop the next run.
+    expect run_command("{small} -o out --seed 2").exit_code == 0
+    expect saved("out/key.svg") == saved("new/key.svg")
   })
 }
 
