@@ -43,3 +43,9 @@ test "any numbers give a pattern or a message" (stars: List<(F64, F64)>) {
 
   expect patterns[0].stars.all(star => 0 <= star.x <= 10_000 and 0 <= star.y <= 10_000)
 }
+
+test "a line may end with a bare carriage return" {
+  patterns = parse("A: 0,0 1,0 0,2\r# A comment\rB: 0,0 1,0 0,3\r")
+  expect patterns.map(pattern => pattern.name) == ["A", "B"]
+  expect parse("# One\r# Two\r\n# Three\nB:") fails BadLine { number: 4, .. }
+}
