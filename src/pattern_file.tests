@@ -49,3 +49,9 @@ test "a line may end with a bare carriage return" {
   expect patterns.map(pattern => pattern.name) == ["A", "B"]
   expect parse("# One\r# Two\r\n# Three\nB:") fails BadLine { number: 4, .. }
 }
+
+test "whatever comes between two patterns, both are read or the file is refused" (between: Text) {
+  patterns = parse("First: 0,0 1,0 0,2{between}Second: 0,0 1,0 0,3") catch _ { return }
+  expect patterns[0].name == "First"
+  expect patterns.size >= 2 or between.has('#')
+}
