@@ -12,6 +12,7 @@ const resolution = 10_000.0
 
 pub table Problem | message: Str {
   no_name         | "expected a name, a colon and some stars, as in Kite: 0,0 2,3 0,4 -1,3"
+  two_drawings    | "each pattern needs a line of its own, with no colon among its stars"
   repeated_name   | "an earlier pattern has the same name"
   bad_star        | "each star has to be two numbers with only a comma between them, as in 2,-3.5"
   too_few_stars   | "a pattern needs at least three different stars"
@@ -23,7 +24,7 @@ pub data BadLine { number: Int, problem: Problem }
 
 pub fn parse(text: Str) -> List<Pattern> {
   var patterns = List<Pattern>()
-  for index, line in text.trim_prefix("\u{feff}").lines() {
+  for index, line in text.replace("\r\n", "\n").replace("\r", "\n").lines() {
     if line.is_blank() or line.trim().starts_with("#") { continue }
 
     number = index + 1
@@ -41,6 +42,7 @@ pub fn parse(text: Str) -> List<Pattern> {
 fn parse_pattern(text: Str) -> Pattern {
   (name, some(drawing)) = text.cut_last(':') else fail Problem.no_name
   if name.is_blank() { fail Problem.no_name }
+  if has_drawing(name) { fail Problem.two_drawings }
 
   var stars = List<Vec2<F64>>(), lines = List<Line>()
   for stroke in drawing.split('/') {
@@ -56,6 +58,10 @@ fn parse_pattern(text: Str) -> Pattern {
 
   if stars.size < min_stars { fail Problem.too_few_stars }
   Pattern(name.trim(), to_whole_numbers(stars), lines) else fail Problem.too_close
+}
+
+fn has_drawing(text: Str) -> Bool {
+  text.cut(':').1 is some(rest) and rest.words().any(word => parse_star(word) is not none)
 }
 
 fn parse_star(word: Str) -> Vec2<F64>? {

@@ -21,6 +21,7 @@ test "a mistake is reported with its line" {
   (line, problem) = each(
     ("0,0 1,0 0,2", Problem.no_name),
     (" : 0,0 1,0 0,2", Problem.no_name),
+    ("B: 0,0 1,0 0,3; C: 0,0 1,0 0,4", Problem.two_drawings),
     ("A: 0,0 5,0 0,2", Problem.repeated_name),
     ("B: 0,0 1, 0 0,2", Problem.bad_star),
     ("B: 0,0 1,0,3 0,2", Problem.bad_star),
