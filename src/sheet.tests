@@ -77,3 +77,16 @@ test "cards stay in the panel and don't overlap" {
     }
   }
 }
+
+// Whether a name that's so many thousandths of an em wide ends inside its card, among five cards.
+fn fits_on_card(name: Str, width: Int) -> Bool {
+  area = card_area(0, 5)
+  card = draw_card(shape(name, [(0, 0), (2, 0), (0, 1)]), 0, area, :night)
+  rest = card.text().cut_text(`<text x="49" y="34" font-size="`).1 else panic("it has a name")
+  font_size = rest.cut('"').0.to_int() else panic("it's a number")
+  49 + font_size * width / 1000 < area.width
+}
+
+test "a name in capitals isn't cut off" {
+  expect fits_on_card("SUMMER DIAMOND A", 10_390)  // This is its width in Times.
+}
