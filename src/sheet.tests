@@ -90,3 +90,38 @@ fn fits_on_card(name: Str, width: Int) -> Bool {
 test "a name in capitals isn't cut off" {
   expect fits_on_card("SUMMER DIAMOND A", 10_390)  // This is its width in Times.
 }
+
+// Each has about its width in the wider of Georgia and Times, or in a font that stands in for them.
+const glyphs: List<(Text, Int)> = [
+  (" ", 250),
+  ("i", 293),
+  ("t", 346),
+  ("r", 410),
+  ("e", 484),
+  ("n", 591),
+  ("0", 614),
+  ("w", 737),
+  ("m", 880),
+  ("A", 722),
+  ("H", 815),
+  ("M", 927),
+  ("W", 976),
+  ("&", 778),
+  ("%", 833),
+  ("@", 929),
+  ("н", 600),
+  ("Ж", 980),
+  ("—", 1000),
+  ("星", 1000),
+  ("⭐", 1250),
+]
+
+test "any name fits on its card" (choices: [u8; 3], length: u8) {
+  word = choices.map(choice => glyphs[choice % glyphs.size])
+  letters = List.filled_by(length % 80, i => word[i % 3])
+  expect fits_on_card(letters.map(letter => letter.0).join(""), letters.sum(letter => letter.1))
+}
+
+test "an ordinary name is drawn at full size" {
+  expect sheet_for("The Wandering Umbrella", :sky).contains(`x="49" y="34" font-size="22"`)
+}
