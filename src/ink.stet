@@ -1,5 +1,6 @@
 // Colors, and the SVG marks that the pictures are made of. Here y grows downward, as on a page.
 import markup
+import unicode
 import ./pattern { Line }
 import ./point { Point }
 
@@ -106,6 +107,21 @@ pub fn label(text: Str, at: Spot, size: Int, color: Str, align: Align = :start) 
     <text x="{number(at.x)}" y="{number(at.y)}" font-size="{size}" fill="{color}"
      text-anchor="{align.name}">{text}</text>\n
     """
+}
+
+pub fn font_size_to_fit(text: Str, width: Int) -> Int {
+  width * 10 / max(text.char_list().sum(tenths_of_em), 1)
+}
+
+// The viewer chooses the font, so this errs on the wide side.
+fn tenths_of_em(letter: Char) -> Int {
+  match letter {
+    ' ' | 'f' | 'i' | 'j' | 'l' | 't' => 4
+    'm' | 'w' => 9
+    _ if unicode.char_width(letter) == 2 => 13
+    _ if unicode.is_lower(letter) or letter.is_digit() => 6
+    else => 10
+  }
 }
 
 pub const badge_radius = 13

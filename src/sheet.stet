@@ -145,7 +145,7 @@ fn draw_card(pattern: Pattern, index: Size, area: Area, theme: Theme) -> Html {
     )
   })
 
-  font_size = ((width - 60) * 9 / (5 * pattern.name.char_count() + 1)).clamp(6, 22)
+  font_size = ink.font_size_to_fit(pattern.name, width - 60).clamp(1, 22)
   """
     <svg class="card" x="{area.corner.x}" y="{area.corner.y}" width="{area.width}"
      height="{area.height}" viewBox="-1 -1 {width + 2} {height + 2}">
