@@ -116,8 +116,10 @@ pub fn font_size_to_fit(text: Str, width: Int) -> Int {
 // The viewer chooses the font, so this errs on the wide side.
 fn tenths_of_em(letter: Char) -> Int {
   match letter {
-    ' ' | 'f' | 'i' | 'j' | 'l' | 't' => 4
+    ' ' | 'I' | 'f' | 'i' | 'j' | 'l' | 't' => 4
     'm' | 'w' => 9
+    'M' | 'W' => 10
+    'A'..='Z' => 8
     _ if unicode.char_width(letter) == 2 => 13
     _ if unicode.is_lower(letter) or letter.is_digit() => 6
     else => 10
