@@ -56,3 +56,11 @@ test "whatever comes between two patterns, both are read or the file is refused"
   expect patterns[0].name == "First"
   expect patterns.size >= 2 or between.has('#')
 }
+
+const northern: [u8] = embed "../patterns/northern.txt"
+
+test "the patterns that come with the program can be read" {
+  patterns = parse(northern.utf8() else panic("it's text"))
+  expect patterns.map(pattern => pattern.name) == ["Cassiopeia", "Cepheus", "Northern Cross"]
+  expect patterns.map(each => (each.stars.size, each.lines.size)) == [(5, 4), (5, 6), (5, 4)]
+}
