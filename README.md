@@ -26,7 +26,7 @@ It exits with 1 if it can't make the puzzle, and says what to change. It exits w
 **Proved,** for calls that return:
 - The search, which tries pairs of stars as anchors, misses no copy at any angle, position or stated size, even if every star is off by the whole tolerance (src/search.stet). src/pose.stet defines a copy, with its turn and shift as exact fractions.
 - Breaking up accidental copies only removes field stars, and leaves no copy but the answers. It changes no answer or decoy, and nor does the rest of filling the field (src/sky.stet, src/maker.stet).
-- If the maker finds a sky, that has every pattern it was given, and the limits and the numbers of decoys and field stars in the options. If it refuses, or a card can't show its pattern, nothing is saved (src/maker.stet, src/main.stet). That it ever finds one, and that it's given the patterns you asked for, are only tested.
+- If the maker finds a sky, that has every pattern it was given, and the limits and the numbers of decoys and field stars in the options. If it refuses, nothing is saved (src/maker.stet, src/main.stet). That it ever finds one, and that it's given the patterns you asked for, are only tested.
 - The places worked out for a card's stars are the pattern exactly to scale, the same way up (src/sheet.stet). Writing them into the SVG is only tested.
 - The sky's chart is the same for any two puzzles with the same stars, field and anchors, whichever figures are the answers. A star that isn't bright has a size that depends only on its place (src/chart.stet). The page around the chart doesn't depend on where any star is (src/sheet.stet). Putting the two together is only tested.
 
@@ -38,7 +38,7 @@ It exits with 1 if it can't make the puzzle, and says what to change. It exits w
 
 **Also checked on every run,** by checks that are themselves only tested:
 - A decoy misses by more than `--miss` in the other ways that its pattern lines up with all but one of its stars, at a stated size (src/refit.stet).
-- No two dots on a card overlap (src/sheet.stet).
+- No two dots on a card overlap (src/sheet.stet). Both pictures are drawn before either is saved.
 
 **Only tested:**
 - That the pictures show the puzzle. test/solve.py solves saved skies by a different method, from the cards and the chart alone, and compares what it finds with the key. It also checks the decoys, the bright stars, the badges, the ruler, the theme and the numbers that the sheet states.
