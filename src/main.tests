@@ -84,6 +84,35 @@ test "a seed makes the puzzle that it always has" with scenarios {
   })
 }
 
+const pleiades = "Pleiades: 0,0 / -3.6,-0.5 / 2.5,-1.5 / 5.7,0.1 / 3.7,2.6 / 5,3.7\n"
+const bull = "Bull and eye: 0,0 3,1 6,0 4,-3 / 8,4\n"
+const retraced_bull = "Bull and eye: 4,-3 / 0,0 3,1 6,0 4,-3 / 8,4 8,4\n"
+const ring_note = "A dotted ring marks a decoy's star that is on no line."
+
+fn count_dotted_rings(svg: Str) -> Int {
+  groups = svg.split_text("<g ").map(group => group.cut_text("</g>").0)
+  groups
+    .filter(group => group.contains("dasharray") and not group.contains(`dasharray="none"`))
+    .sum(group => group.count("<circle"))
+}
+
+test "the key rings each decoy's stars that are on no line, and says so" with scenarios {
+  (drawing, arguments, rings) = each(
+    (pleiades, "--seed 1", 12),
+    (bull, "--seed 2 --decoys 3 --theme paper", 3),
+    (retraced_bull, "--seed 3", 2),
+    (pleiades, "--seed 1 --decoys 0", 0),
+    (kite, "--seed 1", 0),
+  )
+  with_tool(() => {
+    scenarios.write_file("p.txt", drawing)
+    expect run_command("-o out {arguments} p.txt").exit_code == 0
+    expect count_dotted_rings(saved("out/key.svg")) == rings
+    expect saved("out/key.svg").replace("&#39;", "'").contains(ring_note) == (rings > 0)
+    expect count_dotted_rings(saved("out/sky.svg")) == 0
+  })
+}
+
 test "a refusal gives its reason, and saves nothing" with scenarios {
   (arguments, exit_code, reason) = each(
     ("missing.txt", 2, "missing.txt: no such file"),
