@@ -9,10 +9,22 @@ import argparse
 import cmath
 import math
 import os
+import random
 import re
 import subprocess
 import xml.etree.ElementTree as ElementTree
 from itertools import combinations
+
+
+def read_picture(path):
+    """Returns the page, with each mark given the pen that it inherits from its groups."""
+    page = ElementTree.parse(path).getroot()
+    for parent in page.iter():
+        for name, value in parent.items():
+            if name.startswith(("fill", "stroke")):
+                for child in parent:
+                    child.attrib.setdefault(name, value)
+    return page
 
 
 def marks(element, kind):
@@ -32,6 +44,19 @@ def lines_in(element):
         tuple(complex(float(line.get("x" + end)), float(line.get("y" + end))) for end in "12")
         for line in element.findall(".//{*}line")
     ]
+
+
+def rings_in(element):
+    return element.findall(".//{*}circle")
+
+
+def is_dotted(mark):
+    """Whether a line or a ring has short dots and clear gaps, once round ends have lengthened them."""
+    if mark.get("stroke-dasharray", "none") == "none":
+        return False
+    dot, gap = map(float, mark.get("stroke-dasharray").split())
+    ends = float(mark.get("stroke-width")) if mark.get("stroke-linecap") == "round" else 0
+    return 1 <= dot + ends <= 4 and 2 <= gap - ends <= 6
 
 
 def size_of(stars):
@@ -166,7 +191,11 @@ def check_every_miss(pattern, stars, order):
 def check_decoy(card, decoy, miss, chart, order):
     """Returns the decoy's stars."""
     pattern, sky, lines = stars_in(card), stars_in(chart), lines_in(decoy)
-    stars = ends_of(lines)
+    ringed = [center(ring) for ring in rings_in(decoy)]
+    stars = ends_of(lines) | set(ringed)
+    assert len(stars) == len(pattern), f"the key marks {len(stars)} of a decoy's {len(pattern)} stars"
+    assert len(ringed) == len(stars - ends_of(lines)), "a star has a ring that it doesn't need"
+
     [(stray, place)] = lines_in(miss)
     assert stray in stars and stars <= set(sky)
     assert center(miss.find("{*}circle")) == place
@@ -189,6 +218,17 @@ def check_decoy(card, decoy, miss, chart, order):
     loose = 0, 1000 / size_of(pattern), max(2 * order.tolerance, 5)
     assert not any(fits(pattern, copy, *loose) for copy in copies(pattern, stars, *loose))
     return stars
+
+
+def check_dotted_rings(key):
+    """They stand out from the other rings without the help of color, and the notes explain them."""
+    dotted = [ring for decoy in marks(key, "decoy") for ring in rings_in(decoy)]
+    assert dotted == [ring for ring in rings_in(key) if is_dotted(ring)]
+    assert all(10 <= float(ring.get("r")) < 16 for ring in dotted), "it won't fit around one star"
+
+    note = "A dotted ring marks a decoy's star that is on no line."
+    labels = labels_in(key)
+    assert labels[-1] == note if dotted else note not in labels
 
 
 def check_badge(number, card, answer, badge):
@@ -229,10 +269,11 @@ def read_order(arguments):
 def check(arguments, patterns, decoys):
     print("checking", arguments, flush=True)
     subprocess.run([os.environ["PROGRAM"], "-o", "out", *arguments.split()], check=True)
-    sheet, key = (ElementTree.parse(f"out/{name}.svg").getroot() for name in ("sky", "key"))
+    sheet, key = read_picture("out/sky.svg"), read_picture("out/key.svg")
     order = read_order(arguments)
     check_page(sheet, order)
     check_page(key, order)
+    check_dotted_rings(key)
 
     chart, cards = chart_of(sheet), marks(sheet, "card")
     sky = stars_in(chart)
@@ -296,3 +337,24 @@ for seed in range(4):
         limits = f"--seed {seed} --tolerance {tolerance} --miss {miss} --field 0"
         check(f"{limits} --stars 3 --invent 2", patterns=2, decoys=2)
         check(f"{limits} lopsided.txt", patterns=2, decoys=2)
+
+
+def with_random_strokes(stars, rng):
+    """Returns a drawing of the stars in strokes of any length, some of which go back to a star."""
+    words = rng.sample(stars, len(stars))
+    for _ in range(rng.randrange(3)):
+        words.insert(rng.randrange(len(words) + 1), rng.choice(stars))
+    lifts = rng.choice([0.2, 0.5, 1])
+    return " ".join(word + " /" * (rng.random() < lifts) for word in words)
+
+
+# Any of a pattern's stars may be on no line, whether it's an anchor, the stray or neither.
+shapes = ["0,0 3,1 6,0 4,-3 8,4", "0,0 -3.6,-0.5 2.5,-1.5 5.7,0.1 3.7,2.6 5,3.7", "0,0 2,0 5,0 1,3"]
+for seed in range(30):
+    rng = random.Random(seed)
+    patterns, decoys = rng.randint(1, 3), rng.randint(1, 3)
+    with open("strokes.txt", "w") as file:
+        for index, shape in enumerate(rng.sample(shapes, patterns)):
+            file.write(f"Shape {index}: {with_random_strokes(shape.split(), rng)}\n")
+    theme = rng.choice(["night", "paper"])
+    check(f"--seed {seed} strokes.txt --decoys {decoys} --field 5 --theme {theme}", patterns, decoys)
