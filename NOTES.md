@@ -5,7 +5,6 @@
 - **What does the tolerance measure?** SPEC.md doesn't say. Stars count as a copy if the pattern can be laid over them in *any* way, at a stated size, with each of its stars within the tolerance of its own star in the sky. The anchors may be off by as much as the rest.
 - **Does a symmetric pattern appear more than once?** A square fits its own four stars in four ways. That counts as one appearance, since the stars are the same.
 - **How far is a visible distance?** SPEC.md doesn't say. With the rest of a decoy lined up, its last star is off by more than `--miss`, which is at least 16. If the pattern is nudged to share that error out, some star is still off by more than twice the tolerance, and by more than 5, which is about 1 mm on A4. A higher floor would make easier puzzles.
-- **Should the key mark a decoy's star that's on no line?** It only draws a decoy's lines and its miss, so the decoys of a pattern with no lines can't be traced. It could ring those stars, as it does an answer's.
 - **Should a huge order be refused at once?** The maker tries until the sky is full, so that it can say how much fitted. That can take minutes, as with `--stars 12 --tolerance 1 --field 99999`. A cap on the stars would be quick, but would refuse some orders that can be met.
 
 ## Rules that must always hold
@@ -15,6 +14,7 @@
 4. Breaking up an accidental copy never takes a star from a real answer.
 5. The sky and the key show the same stars, and the sky doesn't give the answers away.
 6. The same seed and options make the same puzzle.
+7. The key marks every star of every decoy, and never draws a decoy as it does an answer.
 
 ## Other rules
 - Shapes that are nearly copies are treated as accidents too. With the anchors pinned, that's any whose other stars are within three tolerances and one unit. So a supplied pattern that's part of another, or very nearly, may be refused.
@@ -24,6 +24,7 @@
 - A pattern is refused if two of its stars would be 9 or less apart on its card, where their dots would blur. Fewer patterns have larger cards.
 - The anchors of every answer and decoy are drawn bright, as is about one field star in ten. Brightness is only a hint, and plays no part in matching.
 - A decoy's stray star is off by between one and about one and a half times `--miss`. Its empty place may be outside the sky, but is always on the page and clear of the cards.
+- In the key, a decoy's star that's on none of its pattern's lines has a dotted ring in the pattern's color, and so does such a stray star, where it really is. A star is on a line if the pen joins it to another, and not if a line merely passes over it. Only a key with such a ring has the note about it, which comes last.
 - A decoy is passed over if resizing the pattern, or laying it on another way, would hide its miss. So a star that's far from all the others may never be the stray.
 - Answers try to keep away from each other, so they're a little likelier than decoys to be near the edge or in an open patch.
 - A pattern's name may have a colon, but not one with stars after it. A long name is drawn smaller, to fit its card.

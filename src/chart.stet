@@ -91,10 +91,17 @@ fn draw_answer(hidden: Hidden, color: Str) -> Html {
 fn draw_decoy(decoy: Decoy, hidden: Hidden, color: Str) -> Html {
   stars = decoy.figure.stars.map(on_page)
   place = on_page(decoy.figure.pose.place(hidden.pattern.stars[decoy.stray]))
+  marks = ink.stick_figure(stars, hidden.pattern.lines)
+    + hidden.pattern.lone_stars().map(i => dotted_ring(stars[i], color))
   Html.join([
-    ink.group("decoy", Pen { color, dashes: "2 5" }, ink.stick_figure(stars, hidden.pattern.lines)),
+    ink.group("decoy", Pen { color, dashes: "2 5" }, marks),
     ink.group("miss", Pen { color }, [ink.line(stars[decoy.stray], place), ink.ring(place, 5)]),
   ])
+}
+
+// It clears a bright star's points, and has room for 16 dots with no seam.
+fn dotted_ring(star: Spot, color: Str) -> Html {
+  ink.group("lone", Pen { color, width: "2", dashes: "0.5 5" }, [ink.ring(star, 14)])
 }
 
 // Returns the clearest spot that's just beyond one of the answer's anchors. None of the answer's

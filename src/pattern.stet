@@ -77,6 +77,12 @@ pub fn Pattern.pinning_pairs(self) -> List<(Point, Point)> {
   pairs
 }
 
+// Returns the positions of the stars that no line joins to another.
+pub fn Pattern.lone_stars(self) -> List<Int> {
+  positions = List.filled_by(@stars.size, i => i)
+  positions.filter(i => not @lines.any(line => line.from == i or line.to == i))
+}
+
 // The step from the head to the tail.
 pub fn Pattern.span(self) -> Point { @stars[@tail].minus(@stars[@head]) }
 

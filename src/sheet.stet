@@ -6,6 +6,7 @@ import ./pattern { Pattern }
 import ./point { Point }
 import ./puzzle { Puzzle }
 import ./rules { Rules }
+import ./sky { Hidden }
 
 // The page has the shape of an A4 sheet on its side.
 const page = Point(1700, 1200)
@@ -89,10 +90,18 @@ fn notes(puzzle: Puzzle, view: View) -> List<Text> {
         lines.push("Dotted lines join the decoys. A small empty ring shows")
         lines.push("where each decoy's stray star should have been.")
       }
+
+      if puzzle.sky.hidden.any(has_dotted_ring) {
+        lines.push("A dotted ring marks a decoy's star that is on no line.")
+      }
     }
   }
 
   lines
+}
+
+fn has_dotted_ring(hidden: Hidden) -> Bool {
+  not hidden.decoys.is_empty() and not hidden.pattern.lone_stars().is_empty()
 }
 
 fn draw_notes(lines: [Text], theme: Theme) -> List<Html> {
