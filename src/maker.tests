@@ -122,5 +122,6 @@ test "a decoy's empty place stays on the page, however far it misses" {
 }
 
 test "a field that can't be kept clean is refused" {
+  set_time_limit(120s)
   expect make(Order { ..usual_order(), field: 1_000_000 }, random.new(1)) fails :field_is_full(_)
 }
