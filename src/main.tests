@@ -21,10 +21,13 @@ fn with_tool(scene: fn()) {
 
 fn saved(path: Str) -> Text { read_file(path) else panic("it wasn't saved") }
 
-// Returns the place and size of each star that the command draws in the chart.
 fn stars_for(arguments: Str) -> List<Text> {
   expect run_command("-o out {arguments}").exit_code == 0
-  sky = saved("out/sky.svg")
+  stars_in(saved("out/sky.svg"))
+}
+
+// Returns the place and size of each star in the chart.
+fn stars_in(sky: Str) -> List<Text> {
   var stars = List<Text>()
   for line in sky.cut_text(`class="card"`).0.lines() {
     if line.cut_text(`class="star" `).1 is some(rest) { stars.push(rest.cut_text(" fill").0) }
@@ -87,6 +90,7 @@ test "a seed makes the puzzle that it always has" with scenarios {
 const pleiades = "Pleiades: 0,0 / -3.6,-0.5 / 2.5,-1.5 / 5.7,0.1 / 3.7,2.6 / 5,3.7\n"
 const bull = "Bull and eye: 0,0 3,1 6,0 4,-3 / 8,4\n"
 const retraced_bull = "Bull and eye: 4,-3 / 0,0 3,1 6,0 4,-3 / 8,4 8,4\n"
+const northern: [u8] = embed "../patterns/northern.txt"
 const ring_note = "A dotted ring marks a decoy's star that is on no line."
 
 fn count_dotted_rings(svg: Str) -> Int {
@@ -110,6 +114,70 @@ test "the key rings each decoy's stars that are on no line, and says so" with sc
     expect count_dotted_rings(saved("out/key.svg")) == rings
     expect saved("out/key.svg").replace("&#39;", "'").contains(ring_note) == (rings > 0)
     expect count_dotted_rings(saved("out/sky.svg")) == 0
+  })
+}
+
+// `digest` is the start of the hash of the sky's stars.
+data Printed { arguments: Text, hid: Text, removed: Text = "0 stars", digest: Text }
+
+// As with the usual order, sheets that are already printed depend on these.
+const printed: List<Printed> = [
+  Printed {
+    arguments: "--seed 1 pleiades.txt",
+    hid: "Seed 1: hid 1 pattern and 2 decoys among 58 stars.",
+    digest: "1b9aa3333120c462",
+  },
+  Printed {
+    arguments: "--seed 2 --decoys 3 --theme paper bull.txt",
+    hid: "Seed 2: hid 1 pattern and 3 decoys among 60 stars.",
+    removed: "1 star",
+    digest: "93ffe3d9f6dfd980",
+  },
+  Printed {
+    arguments: "--seed 3 retraced.txt",
+    hid: "Seed 3: hid 1 pattern and 2 decoys among 55 stars.",
+    digest: "2eaf761b706b115a",
+  },
+  Printed {
+    arguments: "--seed 1 --decoys 0 pleiades.txt",
+    hid: "Seed 1: hid 1 pattern and 0 decoys among 46 stars.",
+    digest: "ea7b9295d0701fe7",
+  },
+  Printed {
+    arguments: "--seed 1 northern.txt",
+    hid: "Seed 1: hid 3 patterns and 6 decoys among 85 stars.",
+    digest: "a91f5020f50d3ec3",
+  },
+  Printed {
+    arguments: "--seed 5 --invent 6",
+    hid: "Seed 5: hid 6 patterns and 12 decoys among 130 stars.",
+    removed: "29 stars",
+    digest: "b5009fad21e18c19",
+  },
+  Printed {
+    arguments: "--seed 5",
+    hid: "Seed 5: hid 3 patterns and 6 decoys among 85 stars.",
+    removed: "1 star",
+    digest: "d442fc1baad2d73f",
+  },
+]
+
+test "other orders make the skies that they always have, and print the same" with scenarios {
+  set_time_limit(120s)
+  order = each(printed)
+  with_tool(() => {
+    scenarios.write_file("pleiades.txt", pleiades)
+    scenarios.write_file("bull.txt", bull)
+    scenarios.write_file("retraced.txt", retraced_bull)
+    scenarios.write_file("northern.txt", northern)
+    stdout = """
+      {order.hid}
+      Removed {order.removed} to break up accidental copies.
+      Saved sky.svg and key.svg in out\n
+      """
+    expect run_command("-o out {order.arguments}") == CommandResult { stdout }
+    digest = codec.hex(sha256.sha256(stars_in(saved("out/sky.svg")).join("\n")))
+    expect digest.starts_with(order.digest)
   })
 }
 
