@@ -50,9 +50,13 @@ def rings_in(element):
     return element.findall(".//{*}circle")
 
 
+def is_solid(mark):
+    return mark.get("stroke-dasharray", "none") == "none"
+
+
 def is_dotted(mark):
     """Whether a line or a ring has short dots and clear gaps, once round ends have lengthened them."""
-    if mark.get("stroke-dasharray", "none") == "none":
+    if is_solid(mark):
         return False
     dot, gap = map(float, mark.get("stroke-dasharray").split())
     ends = float(mark.get("stroke-width")) if mark.get("stroke-linecap") == "round" else 0
@@ -220,6 +224,55 @@ def check_decoy(card, decoy, miss, chart, order):
     return stars
 
 
+def color_of(card):
+    [badge] = marks(card, "badge")
+    return badge.get("fill")
+
+
+def color_distance(first, second):
+    return math.dist(bytes.fromhex(first[1:]), bytes.fromhex(second[1:]))
+
+
+def strokes_in(*groups):
+    return [mark for group in groups for mark in group.findall(".//{*}line") + rings_in(group)]
+
+
+def check_pens(card, answer, near_misses):
+    """An answer is bold and solid and a decoy is dotted, and both have their card's color."""
+    decoys, misses = zip(*near_misses)
+    for mark in strokes_in(*marks(card, "lines"), answer, *decoys, *misses):
+        assert mark.get("stroke") == color_of(card), "a mark doesn't have its card's color"
+        assert mark.get("fill") == "none" and 1 <= float(mark.get("stroke-width")) <= 3
+
+    assert all(map(is_dotted, strokes_in(*decoys))), "a decoy isn't dotted"
+    for mark in strokes_in(answer):
+        assert is_solid(mark) and float(mark.get("stroke-width")) >= 2, "an answer isn't solid"
+    for mark in strokes_in(*misses):
+        assert is_solid(mark) and float(mark.get("stroke-width")) < 2, "a miss isn't fine and solid"
+
+    assert all(10 <= float(ring.get("r")) < 16 for ring in rings_in(answer))
+    assert all(3 <= float(ring.get("r")) <= 6 for miss in misses for ring in rings_in(miss))
+
+
+def check_legend(key):
+    """The key's marks show up on the sky, in colors that differ, and mean what its notes say."""
+    [dial] = marks(key, "dial")
+    colors = [color_of(card) for card in marks(key, "card")]
+    assert all(color_distance(color, dial.get("fill")) > 200 for color in colors), "a color is faint"
+    assert all(color_distance(*pair) > 40 for pair in combinations(colors[:6], 2)), "colors are alike"
+
+    layers = [layer.get("class") for layer in key]
+    assert not {"answer", "decoy", "miss"} & set(layers[: layers.index("dial")]), "the sky is on top"
+
+    text = " ".join(labels_in(key))
+    for meaning in (
+        "Solid lines join the real constellations.",
+        "Dotted lines join the decoys.",
+        "A small empty ring shows where each decoy's stray star should have been.",
+    ):
+        assert meaning in text, meaning
+
+
 def check_dotted_rings(key):
     """They stand out from the other rings without the help of color, and the notes explain them."""
     dotted = [ring for decoy in marks(key, "decoy") for ring in rings_in(decoy)]
@@ -273,6 +326,7 @@ def check(arguments, patterns, decoys):
     order = read_order(arguments)
     check_page(sheet, order)
     check_page(key, order)
+    check_legend(key)
     check_dotted_rings(key)
 
     chart, cards = chart_of(sheet), marks(sheet, "card")
@@ -299,7 +353,9 @@ def check(arguments, patterns, decoys):
     for index, card in enumerate(cards):
         check_badge(index + 1, card, answers[index], badges[index])
         planted += check_answer(card, answers[index], chart, order)
-        for decoy, miss in near_misses[index * decoys : (index + 1) * decoys]:
+        own_misses = near_misses[index * decoys : (index + 1) * decoys]
+        check_pens(card, answers[index], own_misses)
+        for decoy, miss in own_misses:
             planted += check_decoy(card, decoy, miss, chart, order)
     assert len(planted) == len(set(planted)) == len(sky) - order.field
 
@@ -311,6 +367,10 @@ for seed in range(4):
     check(f"--seed {seed}", patterns=3, decoys=2)
     check(f"--seed {seed} regular.txt --theme paper", patterns=2, decoys=2)
     check(f"--seed {seed} --stars 4 --decoys 1 --tolerance 6 --miss 40", patterns=3, decoys=1)
+
+check("--seed 5", patterns=3, decoys=2)
+for theme in ("night", "paper"):
+    check(f"--seed 5 --invent 6 --theme {theme}", patterns=6, decoys=2)
 
 check("--seed 1 --stars 9 --min-size 500 --max-size 700 --decoys 1", patterns=3, decoys=1)
 check("--seed 1 --invent 1 --field 250", patterns=1, decoys=2)
