@@ -10,44 +10,13 @@ import cmath
 import math
 import os
 import random
-import re
 import subprocess
 import xml.etree.ElementTree as ElementTree
 from itertools import combinations
 
-
-def read_picture(path):
-    """Returns the page, with each mark given the pen that it inherits from its groups."""
-    page = ElementTree.parse(path).getroot()
-    for parent in page.iter():
-        for name, value in parent.items():
-            if name.startswith(("fill", "stroke")):
-                for child in parent:
-                    child.attrib.setdefault(name, value)
-    return page
-
-
-def marks(element, kind):
-    return element.findall(f".//*[@class='{kind}']")
-
-
-def center(circle):
-    return complex(float(circle.get("cx")), float(circle.get("cy")))
-
-
-def stars_in(element):
-    return [center(circle) for circle in marks(element, "star")]
-
-
-def lines_in(element):
-    return [
-        tuple(complex(float(line.get("x" + end)), float(line.get("y" + end))) for end in "12")
-        for line in element.findall(".//{*}line")
-    ]
-
-
-def rings_in(element):
-    return element.findall(".//{*}circle")
+from picture import (
+    center, color_distance, labels_in, lines_in, marks, read_picture, rings_in, size_of, stars_in
+)
 
 
 def is_solid(mark):
@@ -61,10 +30,6 @@ def is_dotted(mark):
     dot, gap = map(float, mark.get("stroke-dasharray").split())
     ends = float(mark.get("stroke-width")) if mark.get("stroke-linecap") == "round" else 0
     return 1 <= dot + ends <= 4 and 2 <= gap - ends <= 6
-
-
-def size_of(stars):
-    return max(abs(a - b) for a, b in combinations(stars, 2))
 
 
 def mean(values, weights):
@@ -136,10 +101,6 @@ def bright_stars_in(element):
 
 def chart_of(page):
     return page.find(".//*[@id='stars']")
-
-
-def labels_in(element):
-    return [label.text for label in element.findall(".//{*}text")]
 
 
 def source(*elements):
@@ -227,10 +188,6 @@ def check_decoy(card, decoy, miss, chart, order):
 def color_of(card):
     [badge] = marks(card, "badge")
     return badge.get("fill")
-
-
-def color_distance(first, second):
-    return math.dist(bytes.fromhex(first[1:]), bytes.fromhex(second[1:]))
 
 
 def strokes_in(*groups):
