@@ -1,0 +1,90 @@
+#!/usr/bin/env python3
+"""Compares the cards in both of the built program's pictures with the file of patterns.
+
+solve.py goes on from there, and finds each card's pattern in the sky.
+"""
+import os
+import random
+import subprocess
+from pathlib import Path
+
+from picture import labels_in, lines_in, marks, read_picture, size_of, stars_in
+
+
+def read_drawings(path):
+    """Yields each pattern's name, stars and lines. As on the page, y grows downward."""
+    for row in Path(path).read_text(encoding="utf-8").splitlines():
+        if row and not row.startswith("#"):
+            name, _, drawing = row.rpartition(":")
+            strokes = [list(map(read_star, stroke.split())) for stroke in drawing.split("/")]
+            stars = list(dict.fromkeys(star for stroke in strokes for star in stroke))
+            lines = [(a, b) for stroke in strokes for a, b in zip(stroke, stroke[1:]) if a != b]
+            yield name, stars, lines
+
+
+def read_star(word):
+    x, y = word.split(",")
+    return complex(float(x), -float(y))
+
+
+def check_drawing(card, name, stars, lines):
+    """The card has the drawing's name and lines, and its stars are only moved and resized."""
+    assert labels_in(card)[1:] == [name], f"{name}'s card says {labels_in(card)}"
+
+    shown = stars_in(card)
+    assert len(shown) == len(stars), f"{name} has {len(shown)} stars"
+    size = size_of(shown)
+    scale = size / size_of(stars)
+    for own, star in zip(stars, shown):
+        # A drawing is rounded to 10,000 steps across. That affects both stars, and the scale.
+        error = abs((own - stars[0]) * scale - (star - shown[0]))
+        assert error <= 3 * size / 10_000, f"{name} is bent"
+
+    places = dict(zip(stars, shown))
+    assert lines_in(card) == [(places[a], places[b]) for a, b in lines], f"{name} has other lines"
+
+
+def check(arguments, path=None, invented=0):
+    print("checking", arguments, path, flush=True)
+    drawings = list(read_drawings(path)) if path else []
+    operands = [path] if path else []
+    subprocess.run([os.environ["PROGRAM"], "-o", "out", *arguments.split(), *operands], check=True)
+    for page in read_picture("out/sky.svg"), read_picture("out/key.svg"):
+        cards, count = marks(page, "card"), len(drawings) + invented
+        assert len(cards) == count, f"there are {len(cards)} cards for {count} patterns"
+        for card, drawing in zip(cards, drawings):
+            check_drawing(card, *drawing)
+
+
+def random_drawing(rng):
+    """Returns stars that are well apart, at any place and in any unit, joined in any way."""
+    cells = rng.sample([(x, y) for x in range(5) for y in range(5)], rng.choice([5, 6, 8, 13, 20]))
+    left, bottom = rng.choice([0, -2, -9, 1000]), rng.choice([0, -2, -9, 1000])
+    unit, form = rng.choice([(1, ".1f"), (1, "+.3f"), (100, ".0f"), (1e-6, "e"), (1e9, "E")])
+    words = [
+        ",".join(format((at + rng.uniform(-0.15, 0.15)) * unit, form) for at in (left + x, bottom + y))
+        for x, y in cells
+    ]
+    for _ in range(rng.randrange(4)):
+        words.insert(rng.randrange(len(words) + 1), rng.choice(words))
+    lifts = rng.choice([0, 0.3, 1])
+    return " ".join(word + " /" * (rng.random() < lifts) for word in words)
+
+
+def write_random_file(path, count, rng):
+    words = "Ursa minor BIG Boötes 北斗 M45 #7 Half-Moon St. Orion's <b> & A/B two: so,".split()
+    with open(path, "w", encoding="utf-8", newline=rng.choice(["\n", "\r\n", "\r"])) as file:
+        for number in rng.sample(range(100), count):
+            file.write(rng.choice(["", "", "\n", "# Old: 0,0 1,0 0,2\n", "# Notes\n" * 10_000]))
+            name = " ".join([str(number), *rng.sample(words, rng.randrange(8))])
+            file.write(f"{name}: {random_drawing(rng)}\n")
+
+
+check("--seed 1", Path(__file__).parent.parent / "patterns/northern.txt")
+
+for seed, count in enumerate([*range(1, 13)] * 2 + [20]):
+    rng = random.Random(seed)
+    write_random_file("random.txt", count, rng)
+    invented, theme = rng.choice([0, 0, 2]), rng.choice(["night", "paper"])
+    roomy = f"--max-size 700 --tolerance 1 --decoys {int(count < 5)} --field 0"
+    check(f"--seed {seed} {roomy} --invent {invented} --theme {theme}", "random.txt", invented)
