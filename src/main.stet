@@ -63,6 +63,12 @@ fn run(options: Options) {
   claim before draw(_, _, _, _) { save never called }
   claim never uses files except [io.read_text, save]
 
+  // What's drawn is the puzzle that was made, from all the patterns that were read.
+  claim before make(_, patterns, _) { options.file is none or read_patterns returned patterns }
+  claim before draw(puzzle, _, _, _) {
+    any make returned made { made.puzzle == puzzle }
+  }
+
   supplied = if options.file is some(file) { read_patterns(file) } else { List<Pattern>() }
 
   // A fresh seed is short, so that it's easy to copy from a printed sheet.
@@ -77,6 +83,10 @@ fn run(options: Options) {
 }
 
 fn read_patterns(file: cli.File) -> List<Pattern> {
+  // The parser gets the file's whole text, and all that it finds is returned.
+  claim before pattern_file.parse(given) { io.read_text returned given }
+  claim if succeeds { pattern_file.parse returned result }
+
   text = io.read_text(file.path()) catch e { fail Failure.bad_input("{e.unquoted()}") }
   patterns = pattern_file.parse(text) catch e {
     fail Failure.bad_input("{file.text()}, line {e.number}: {e.problem.message}")
@@ -98,6 +108,12 @@ spec fn follows(puzzle: Puzzle, options: Options) -> Bool {
 fn make(options: Options, take patterns: List<Pattern>, seed: u64) -> Made uses nothing {
   // The puzzle is made and checked by the numbers on the command line.
   claim if succeeds { follows(result.puzzle, options) }
+
+  // The supplied patterns come first, unchanged and in their order.
+  claim if succeeds {
+    result.puzzle.sky.hidden.size >= (old patterns).size
+      and every i, pattern in old patterns { result.puzzle.sky.hidden[i].pattern == pattern }
+  }
 
   Options { min_size, max_size, tolerance, miss, decoys, field, .. } = options
   rules = Rules { min_size, max_size, tolerance, miss }
