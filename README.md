@@ -17,16 +17,17 @@ To supply patterns, write one on each line of a file, as a name and the `x,y` of
     Kite: 0,0 2,3 0,4 -1,3 0,0
     Cross: 0,6 0,3 0,-5 / -4,2 0,3 4,4
 
-Lines join the stars in order, and a slash lifts the pen. Name a star again to go back to it.
+Lines join the stars in order, and a slash lifts the pen. Name a star again to go back to it. A star may be on no line, and the key then gives it a dotted ring in each decoy.
 
-It exits with 1 if it can't make the puzzle, and says what to change. It exits with 2 for a wrong option or pattern file, and with 3 if it can't save.
+It exits with 1 if it can't make the puzzle, and says what to change. It exits with 2 for a wrong option or pattern file, and with 3 if it can't save. A hopeless order can take minutes to be refused.
 
 ## What's proved, checked and tested
 
 **Proved,** for calls that return:
 - The search, which tries pairs of stars as anchors, misses no copy at any angle, position or stated size, even if every star is off by the whole tolerance (src/search.stet). src/pose.stet defines a copy, with its turn and shift as exact fractions.
 - Breaking up accidental copies only removes field stars, and leaves no copy but the answers. It changes no answer or decoy, and nor does the rest of filling the field (src/sky.stet, src/maker.stet).
-- If the maker finds a sky, that has every pattern it was given, and the limits and the numbers of decoys and field stars in the options. If it refuses, nothing is saved (src/maker.stet, src/main.stet). That it ever finds one, and that it's given the patterns you asked for, are only tested.
+- If the maker finds a sky, that has every pattern it was given, and the limits and the numbers of decoys and field stars in the options. If it refuses, nothing is saved (src/maker.stet, src/main.stet). That it ever finds one is only tested.
+- The parser gets the file's whole text. All the patterns that it returns come first in the puzzle that's drawn, unchanged and in their order (src/main.stet). That it reads them as you drew them is only tested.
 - The places worked out for a card's stars are the pattern exactly to scale, the same way up (src/sheet.stet). Writing them into the SVG is only tested.
 - The sky's chart is the same for any two puzzles with the same stars, field and anchors, whichever figures are the answers. A star that isn't bright has a size that depends only on its place (src/chart.stet). The page around the chart doesn't depend on where any star is (src/sheet.stet). Putting the two together is only tested.
 
@@ -42,6 +43,8 @@ It exits with 1 if it can't make the puzzle, and says what to change. It exits w
 
 **Only tested:**
 - That the pictures show the puzzle. test/solve.py solves saved skies by a different method, from the cards and the chart alone, and compares what it finds with the key. It also checks the decoys, the bright stars, the badges, the ruler, the theme and the numbers that the sheet states.
+- That the key marks every star of every decoy, and draws answers solid and decoys dotted, each in its card's color (test/solve.py).
+- That both pictures' cards have the file's names, shapes and lines, in its order, and are on the page with nothing over them (test/cards.py).
 - That a seed repeats its puzzle, and that figures come at all angles and sizes.
 - Reading options and patterns, inventing patterns, and fitting names on cards.
 - Saving, and that a kill, a power cut, a failing disk or a second run never leaves a sky with the wrong key. A full disk leaves the earlier sky and key as they were.
