@@ -1,7 +1,8 @@
 # Notes
 
 ## Open questions
-- **Whose decoy is it, with more than six patterns?** There are six colors, so the seventh pattern has the first one's, and only their shapes tell their decoys apart. More colors, or a number on each decoy, would change keys that have to stay as they are.
+- **Should a line with atlas stars, a second colon and then an `x,y` drawing be refused?** `Belt: 5h,1d,2 6h,2d,2 7h,0d,2 Kite: 0,0 2,3 0,4` has always worked, as one drawing with a long name. Orders that work have to stay the same, so it still does, though it may be two lines that were joined by mistake.
+- **May two bright dots overlap on a card?** An atlas pattern's bright stars can be neighbors, and their dots touch at 10 apart. No two dots on a card may overlap, so that's refused, although the same `x,y` drawing passes at anything over 9.
 
 ## Rules that must always hold
 1. Every pattern, exactly as its card draws it, is really in the sky, at one of the stated sizes, where the key shows it.
@@ -12,6 +13,8 @@
 6. The same seed and options make the same puzzle, and a seed still makes the sky that it always has.
 7. The key marks every star of every decoy, and never draws a decoy as it does an answer.
 8. Every pattern that I supply is pictured as I drew it, on a card that I can see.
+9. An atlas star looks the same on its card, in its answer and in every decoy, even as the stray, so brightness never tells an answer from a decoy.
+10. A real constellation has the shape that I see overhead, never mirrored.
 
 ## Other rules
 - A mirror image isn't a copy. No answer is mirrored, the sheet says so, and one that turns up by chance stays. About one usual sky in thirteen has one.
@@ -23,14 +26,24 @@
 - The order is met in full or refused, and a refusal saves nothing. The maker gives up after a fixed number of tries, so near the limit another seed may work. At the usual settings, six patterns or 200 field stars fit, and ten patterns seldom do.
 - A huge order isn't refused at once. The maker tries until the sky is full, so that it can say how many stars fitted.
 - All stars are more than 16 units apart. Answers and decoys share no stars.
-- A pattern is refused if two of its stars would be 9 or less apart on its card, where their dots would blur. Fewer patterns have larger cards.
-- The anchors of every answer and decoy are drawn bright, as is about one field star in ten. Brightness is only a hint, and plays no part in matching.
+- A pattern is refused if two of its stars would be 9 or less apart on its card, or two bright ones 10 or less, where their dots would blur. Fewer patterns have larger cards.
+- Unless its pattern is from an atlas, an answer or a decoy has its anchors drawn bright. So is about one field star in ten. Brightness is only a hint, and plays no part in matching.
 - A decoy's stray star is off by between one and about one and a half times `--miss`. Its empty place may be outside the sky, but is always on the page and clear of the cards.
 - Both pictures have a card for each pattern: the file's, in its order, and then the invented ones. The cards are on the page, clear of each other, the chart and the notes.
-- In the key, an answer is solid and a decoy is dotted, each in its own card's color.
+- In the key, an answer is solid and a decoy is dotted, each in its own card's color. There are six colors, so the seventh pattern has the first one's.
 - In the key, a decoy's star that's on none of its pattern's lines has a dotted ring in the pattern's color, and so does such a stray star, where it really is. A star is on a line if the pen joins it to another, and not if a line merely passes over it. The ring is a little wider than an answer's. Only a key with such a ring has the note about it, which comes last.
 - A decoy is passed over if resizing the pattern, or laying it on another way, would hide its miss. So a star that's far from all the others may never be the stray.
 - Answers try to keep away from each other, so they're a little likelier than decoys to be near the edge or in an open patch.
-- A pattern's name may have a colon, but not one with stars after it. A long name is drawn smaller, to fit its card.
+- A pattern's name may have a colon, but not one with stars after it. In the name of an `x,y` drawing, only `x,y` stars count. A long name is drawn smaller, to fit its card.
 - `--miss` is at least 16, and at least six times `--tolerance`. `--min-size` is less than `--max-size`.
 - The output folder is made if it's missing, and an earlier sky and key there are replaced, unless either is read-only. They stay until both new pictures are written, so a full disk spares them. A run that's cut short after that may leave a sky with no key, but never with the wrong one.
+
+### Atlas patterns and picking
+- An angle is plain digits, with any number of decimals, and only a declination has a sign. Angles are compared exactly. A magnitude is read as an `x` or a `y` is, to about 16 digits.
+- A star needs its magnitude where it's first named.
+- Two right ascensions at a pole are two stars in one place, and are refused as too close. So is a pattern that's only millionths of an arcsecond across, whose shape would be lost to rounding.
+- A span that's halfway between two tenths is rounded up, so 90.05 is refused.
+- An atlas pattern is flattened stereographically about the mean direction of its distinct stars, and is then hidden as that `x,y` drawing would be. Magnitudes never move a star.
+- If an atlas pattern is hidden, every dot on the sheet has a radius of 2, 3 or 4, in place of 2.6, 3.1 or 3.6. The sky's notes then don't say that the bright stars are the farthest apart. Atlas lines that aren't picked change nothing.
+- Such a sheet has its legend under the notes, which are set closer to make room, since a decoy's empty place may be in any corner of the chart. A card's span is under its name, and takes no room from its stars.
+- `--pick` goes by the exact name, and makes the puzzle that a file of just those lines would. Every line still has to be valid.
