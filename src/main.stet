@@ -20,6 +20,7 @@ data Options {
   file: cli.File?,
   out: cli.File,  // the folder to save in
   seed: u64?,  // repeat an earlier puzzle (default: a new one)
+  pick: List<Text>,  // hide only the patterns in PATTERNS with these names
   invent: Size?,  // how many patterns to make up (default 3, or 0 with PATTERNS)
   stars: StarCount = 5,  // stars in each made-up pattern
   decoys: Size = 2,  // near misses for each pattern
@@ -32,10 +33,11 @@ data Options {
 }
   where min_size < max_size, "--min-size has to be less than --max-size",
     miss >= 6 * tolerance, "--miss has to be at least 6 times --tolerance",
-    miss >= star_gap, "--miss has to be at least 16, to be visible"
+    miss >= star_gap, "--miss has to be at least 16, to be visible",
+    pick.is_empty() or file is not none, "--pick needs a file of patterns to pick from"
 
 Options is cli.Cli {
-  file as "PATTERNS", out as "-o --out FOLDER", theme as "--theme"
+  file as "PATTERNS", out as "-o --out FOLDER", pick as "--pick NAME", theme as "--theme"
 }
 
 type Failure = impossible(Text) | bad_input(Text) | not_saved(Text)
@@ -63,13 +65,18 @@ fn run(options: Options) {
   claim before draw(_, _, _, _) { save never called }
   claim never uses files except [io.read_text, save]
 
-  // What's drawn is the puzzle that was made, from all the patterns that were read.
-  claim before make(_, patterns, _) { options.file is none or read_patterns returned patterns }
+  // What's drawn is the puzzle that was made, from all the patterns that were read and picked.
+  claim before pick(patterns, names) { names == options.pick and read_patterns returned patterns }
+  claim before make(_, patterns, _) { options.file is none or pick returned patterns }
   claim before draw(puzzle, _, _, _) {
     any make returned made { made.puzzle == puzzle }
   }
 
-  supplied = if options.file is some(file) { read_patterns(file) } else { List<Pattern>() }
+  supplied = if options.file is some(file) {
+    pick(read_patterns(file), options.pick)
+  } else {
+    List<Pattern>()
+  }
 
   // A fresh seed is short, so that it's easy to copy from a printed sheet.
   seed = options.seed else u64(Random.below(1_000_000))
@@ -94,6 +101,29 @@ fn read_patterns(file: cli.File) -> List<Pattern> {
 
   if patterns.is_empty() { fail Failure.bad_input("{file.text()} has no patterns") }
   patterns
+}
+
+fn pick(patterns: [Pattern], names: [Text]) -> List<Pattern> {
+  claim succeeds == every name in names {
+    any pattern in patterns { pattern.name == name }
+  }
+
+  claim if succeeds and names.is_empty() { result == patterns }
+
+  // The named patterns are kept once each, unchanged and in the file's order.
+  claim if succeeds and not names.is_empty() {
+    result == patterns.filter(pattern => names.has(pattern.name))
+  }
+
+  if names.is_empty() { return patterns }
+  for name in names {
+    if not patterns.any(pattern => pattern.name == name) {
+      known = patterns.map(pattern => "\"{pattern.name}\"").join(", ")
+      fail Failure.bad_input("no pattern is named \"{name}\": the file has {known}")
+    }
+  }
+
+  patterns.filter(pattern => names.has(pattern.name))
 }
 
 spec fn follows(puzzle: Puzzle, options: Options) -> Bool {

@@ -181,11 +181,37 @@ test "other orders make the skies that they always have, and print the same" wit
   })
 }
 
+test "picking makes the puzzle that a file of just those lines does" with scenarios {
+  with_tool(() => {
+    scenarios.write_file("all.txt", pleiades + bull + kite)
+    scenarios.write_file("two.txt", pleiades + kite)
+    order = "-o out --seed 1 --invent 1 --field 5"
+    outcome = run_command("{order} two.txt")
+    pictures = (saved("out/sky.svg"), saved("out/key.svg"))
+    expect run_command("{order} --pick Kite --pick Pleiades --pick Kite all.txt") == outcome
+    expect (saved("out/sky.svg"), saved("out/key.svg")) == pictures
+  })
+}
+
+test "an unknown name gets all of the file's names, however many there are" with scenarios {
+  names = List.filled_by(500, i => "Constellation no. {i}")
+  with_tool(() => {
+    scenarios.write_file("p.txt", names.map(name => "{name}: 0,0 1,0 0,2").join("\n"))
+    outcome = run_command("-o out --pick Cygnus p.txt")
+    expect outcome.exit_code == 2
+    expect names.all(name => outcome.stderr.contains("\"{name}\""))
+  })
+}
+
 test "a refusal gives its reason, and saves nothing" with scenarios {
   (arguments, exit_code, reason) = each(
     ("missing.txt", 2, "missing.txt: no such file"),
     ("short.txt", 2, "short.txt, line 2: a pattern needs at least three different stars"),
     ("empty.txt", 2, "empty.txt has no patterns"),
+    ("--pick Kite", 2, "--pick needs a file of patterns"),
+    ("twice.txt --pick Kite --pick kite", 2, `"kite": the file has "Kite", "Another Kite"`),
+    ("twice.txt --pick Another", 2, `no pattern is named "Another"`),
+    ("short.txt --pick Kite", 2, "short.txt, line 2"),
     ("--invent 0", 2, "there's nothing to hide"),
     ("--stars 2", 2, "--stars"),
     ("--tolerance 0", 2, "--tolerance"),
