@@ -15,6 +15,7 @@ import ./sheet
 
 // Hides star patterns in a sky of near misses, and saves sky.svg and key.svg.
 // Each line of PATTERNS is a name and a drawing, as in "Kite: 0,0 2,3 0,4 -1,3 0,0".
+// Its stars may instead be right ascension, declination and magnitude, as in 5h36.2m,-1d12m,1.7.
 // The sky is 1000 units wide. A pattern's size is the distance between its farthest stars.
 data Options {
   file: cli.File?,
@@ -236,8 +237,15 @@ fn summary(made: Made, seed: u64) -> Text {
   hidden = made.puzzle.sky.hidden
   patterns = hidden.size.with_noun("pattern", "patterns")
   decoys = hidden.sum(each => each.decoys.size).with_noun("decoy", "decoys")
-  """
+  var text = """
     Seed {seed}: hid {patterns} and {decoys} among {made.puzzle.stars.size} stars.
     Removed {made.removed.with_noun("star", "stars")} to break up accidental copies.
     """
+  for each in hidden {
+    if each.pattern.atlas is some(atlas) {
+      text.add("\n{each.pattern.name} spans {atlas.span} degrees.")
+    }
+  }
+
+  text
 }

@@ -15,6 +15,10 @@ fn with_tool(scene: fn()) {
     ("short.txt", short),
     ("empty.txt", "# Nothing yet"),
     ("double.txt", "Double: 0,0 0,100 1.9,99 / 0,0 30,40"),
+    ("atlas.txt", atlas_file),
+    ("sixty.txt", "Kite: 0,0 2,3 0,4 -1,3 0,0\nSlip: 5h60m,+7d,1 6h30m,+2d,2 5h,-3d,3\n"),
+    ("variable.txt", "Slip: 6h,+7d,1 6h30m,+2d,2 5h,-3d,3 6h00m,7d,1.1\n"),
+    ("wide.txt", "Too Wide: 0h,0d,1 3h,+20d,2 6h01m,0d,3\n"),
   ]
   scenarios.run(main, autostart: false, files: files, scene)
 }
@@ -181,6 +185,66 @@ test "other orders make the skies that they always have, and print the same" wit
   })
 }
 
+const atlas_file: [u8] = embed "../patterns/atlas.txt"
+
+// Returns the shipped file's lines for these patterns, in this order.
+fn atlas_lines(names: [Str]) -> Text {
+  lines = (atlas_file.utf8() else panic("it's text")).lines()
+  names.flat_map(name => lines.filter(line => line.starts_with("{name}:"))).join("\n")
+}
+
+data AtlasOrder { file: Text, arguments: Text, hid: Text, removed: Int, spans: List<(Text, Text)> }
+
+const atlas_orders: List<AtlasOrder> = [
+  AtlasOrder {
+    file: atlas_file.utf8_lossy(),
+    arguments: "--theme paper --pick Leo --pick Orion --pick Cassiopeia --pick Leo",
+    hid: "3 patterns and 6 decoys among 103 stars",
+    removed: 0,
+    spans: [("Orion", "18.6"), ("Cassiopeia", "13.3"), ("Leo", "30.5")],
+  },
+  AtlasOrder {
+    file: atlas_lines(["Great Square", "Southern Cross", "Lyra"]),
+    arguments: "",
+    hid: "3 patterns and 6 decoys among 79 stars",
+    removed: 5,
+    spans: [("Great Square", "20.6"), ("Southern Cross", "6.0"), ("Lyra", "7.5")],
+  },
+  AtlasOrder {
+    file: "Kite: 0,0 2,3 0,4 -1,3 0,0\n"
+      + "Belt and Sword: 5h32m00.4s,-0d17m57s,2.2 5h36m13s,-1d12m07s,1.7 5h40m46s,-1d56m34s,1.8 "
+      + "/ 5h36m13s,-1d12m07s 5h35m26s,-5d54m36s,2.8\n",
+    arguments: "--invent 1",
+    hid: "3 patterns and 6 decoys among 79 stars",
+    removed: 7,
+    spans: [("Belt and Sword", "5.7")],
+  },
+  AtlasOrder {
+    file: "Winter Triangle: 6h45m,-16d42m,-1.5 7.655h,5.22d,0.4 5h55.2m,+7d24m,0.5 "
+      + "6.75h,-16.7d,-1.50\n"
+      + "Round the Pole: 1h,+80d,4 7h,+84d,4 12h,+78d,4 17h,+86d,4 20h,+72d,4\n",
+    arguments: "--decoys 1 --field 20",
+    hid: "2 patterns and 2 decoys among 36 stars",
+    removed: 26,
+    spans: [("Winter Triangle", "27.1"), ("Round the Pole", "26.1")],
+  },
+]
+
+test "hides atlas patterns, and prints their spans" with scenarios {
+  set_time_limit(120s)
+  order = each(atlas_orders)
+  with_tool(() => {
+    scenarios.write_file("p.txt", order.file)
+    stdout = """
+      Seed 1: hid {order.hid}.
+      Removed {order.removed} stars to break up accidental copies.
+      {order.spans.map(((name, span)) => "{name} spans {span} degrees.").join("\n")}
+      Saved sky.svg and key.svg in out\n
+      """
+    expect run_command("-o out --seed 1 {order.arguments} p.txt") == CommandResult { stdout }
+  })
+}
+
 test "picking makes the puzzle that a file of just those lines does" with scenarios {
   with_tool(() => {
     scenarios.write_file("all.txt", pleiades + bull + kite)
@@ -212,6 +276,10 @@ test "a refusal gives its reason, and saves nothing" with scenarios {
     ("twice.txt --pick Kite --pick kite", 2, `"kite": the file has "Kite", "Another Kite"`),
     ("twice.txt --pick Another", 2, `no pattern is named "Another"`),
     ("short.txt --pick Kite", 2, "short.txt, line 2"),
+    ("atlas.txt --pick Cygnus", 2, "Lyra"),
+    ("sixty.txt --pick Kite", 2, "line 2: an angle's minutes have to be under 60"),
+    ("variable.txt", 2, "line 1: a star is named again with a different magnitude"),
+    ("wide.txt", 2, "line 1: the stars span more than 90.0 degrees"),
     ("--invent 0", 2, "there's nothing to hide"),
     ("--stars 2", 2, "--stars"),
     ("--tolerance 0", 2, "--tolerance"),

@@ -1,11 +1,15 @@
 import ./exact { between }
 import ./point { Point }
+import ./sphere { Degrees }
 
 // Any two stars look like any other two, so it takes three to make a shape.
 pub const min_stars = 3
 
 // A line of the stick figure, by the positions of its ends in the pattern's stars.
 pub data Line { from: Size, to: Size }
+
+// What an atlas says of a pattern besides its shape. The span is its widest angle in the real sky.
+pub data Atlas { span: Degrees }
 
 // A constellation to look for. Its anchors, `head` and `tail`, are the positions of the two stars
 // that are farthest apart, and its size is the distance between them.
@@ -15,6 +19,7 @@ pub type Pattern {
   pub readonly lines: List<Line>,
   pub readonly head: Size,
   pub readonly tail: Size,
+  pub readonly atlas: Atlas?,
 } where head < stars.size, tail < stars.size
   claim is_farthest_pair(@stars, @head, @tail)
 
@@ -30,12 +35,12 @@ pub spec fn is_farthest_pair(stars: [Point], head: Int, tail: Int) -> Bool {
 }
 
 // Returns none if there are too few stars, or two of them are in the same place.
-pub fn Pattern.new(name: Str, stars: [Point], lines: [Line]) -> Pattern? {
+pub fn Pattern.new(name: Str, stars: [Point], lines: [Line], atlas: Atlas? = none) -> Pattern? {
   require lines.all(line => line.from < stars.size and line.to < stars.size)
 
   if stars.size < min_stars or Set.of(stars).size < stars.size { return none }
   (head, tail) = farthest_pair(stars)
-  Pattern { name, stars, lines, head, tail }
+  Pattern { name, stars, lines, head, tail, atlas }
 }
 
 fn farthest_pair(stars: [Point]) -> (Size, Size) {

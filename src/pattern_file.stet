@@ -1,14 +1,22 @@
 // Reads supplied patterns. Each line has a name and a drawing:
 //
 //     Northern Cross: 0,6 0,3 0,-5 / -4,2 0,3 4,4
+//     Belt: 5h32m00.4s,-0d17m57s,2.2 5h36.2m,-1d12m,1.7 5.679h,-1.94d,1.8
 //
 // The pen goes from star to star, and lifts at a slash. A star that's named again is the same star.
 import vectors { Vec2, vec2 }
-import ./pattern { Line, Pattern, min_stars }
+import ./atlas { AtlasStar }
+import ./pattern { Atlas, Line, Pattern, min_stars }
 import ./point { Point }
+import ./sphere { Degrees }
 
 // A drawing may use any unit. It's scaled to this many across, and rounded to whole numbers.
 const resolution = 10_000.0
+
+const max_span: Degrees = 90
+
+// Across fewer degrees than this, rounding errors would bend the shape, or even mirror it.
+const smallest_shape = 1e-9
 
 pub table Problem  | message: Str {
   no_name          | "expected a name, a colon and some stars, as in Kite: 0,0 2,3 0,4 -1,3"
@@ -24,6 +32,12 @@ pub table Problem  | message: Str {
   too_many_minutes | "an angle's minutes have to be under 60"
   too_many_seconds | "an angle's seconds have to be under 60"
   past_a_pole      | "a declination has to be from -90 to +90 degrees"
+  bad_atlas_star   | "each star has to be two angles and a magnitude, as in 5h36m,-1d12m,1.7"
+  bad_magnitude    | "a magnitude has to be a number, as in 2.2 or -1.5"
+  no_magnitude     | "a star needs a magnitude where it's first named"
+  two_magnitudes   | "a star is named again with a different magnitude"
+  mixed_kinds      | "a line can't mix x,y stars with atlas stars"
+  span_too_wide    | "the stars span more than 90.0 degrees"
 }
 
 pub data BadLine { number: Int, problem: Problem }
@@ -48,26 +62,65 @@ pub fn parse(text: Str) -> List<Pattern> {
 fn parse_pattern(text: Str) -> Pattern {
   (name, some(drawing)) = text.cut_last(':') else fail Problem.no_name
   if name.is_blank() { fail Problem.no_name }
-  if has_drawing(name) { fail Problem.two_drawings }
+  is_atlas = drawing.words().any(atlas.has_angle)
+  if has_drawing(name, is_atlas) { fail Problem.two_drawings }
+  if is_atlas {
+    parse_atlas_drawing(name.trim(), drawing)
+  } else {
+    parse_flat_drawing(name.trim(), drawing)
+  }
+}
 
-  var stars = List<Vec2<F64>>(), lines = List<Line>()
+// An x,y drawing's name has always been free to hold what looks like an atlas star.
+fn has_drawing(text: Str, is_atlas: Bool) -> Bool {
+  rest = text.cut(':').1 else return false
+  rest.words().any(word => parse_star(word) is not none or (is_atlas and atlas.is_star(word)))
+}
+
+fn parse_flat_drawing(name: Str, drawing: Str) -> Pattern {
+  var stars = List<Vec2<F64>>()
+  lines = follow_pen(drawing, word => {
+    star = parse_star(word) else fail Problem.bad_star
+    position = stars.find(star) else stars.size
+    if position == stars.size { stars.push(star) }
+    position
+  })
+
+  if stars.size < min_stars { fail Problem.too_few_stars }
+  Pattern(name, to_whole_numbers(stars), lines) else fail Problem.too_close
+}
+
+fn parse_atlas_drawing(name: Str, drawing: Str) -> Pattern {
+  var stars = List<AtlasStar>()
+  lines = follow_pen(drawing, word => {
+    if parse_star(word) is not none { fail Problem.mixed_kinds }
+    atlas.find_or_add(edit stars, word)
+  })
+
+  if stars.size < min_stars { fail Problem.too_few_stars }
+  directions = stars.map(star => star.place.direction())
+  widest = sphere.widest_angle(directions)
+  span = sphere.to_nearest_tenth(widest)
+  if span > max_span { fail Problem.span_too_wide }
+  if widest < smallest_shape { fail Problem.too_close }
+
+  flat = to_whole_numbers(sphere.flatten(directions))
+  Pattern(name, flat, lines, Atlas { span }) else fail Problem.too_close
+}
+
+// `position_of` says which of the pattern's stars a word names.
+fn follow_pen(drawing: Str, position_of: fn(Str) -> Size fails Problem) -> List<Line> {
+  var lines = List<Line>()
   for stroke in drawing.split('/') {
     var pen: Size? = none
     for word in stroke.words() {
-      star = parse_star(word) else fail Problem.bad_star
-      to = stars.find(star) else stars.size
-      if to == stars.size { stars.push(star) }
+      to = position_of(word)
       if pen is some(from) and from != to { lines.push(Line { from, to }) }
       pen = to
     }
   }
 
-  if stars.size < min_stars { fail Problem.too_few_stars }
-  Pattern(name.trim(), to_whole_numbers(stars), lines) else fail Problem.too_close
-}
-
-fn has_drawing(text: Str) -> Bool {
-  text.cut(':').1 is some(rest) and rest.words().any(word => parse_star(word) is not none)
+  lines
 }
 
 fn parse_star(word: Str) -> Vec2<F64>? {

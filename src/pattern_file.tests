@@ -31,6 +31,23 @@ test "a mistake is reported with its line" {
     ("B: 0,0 1,0 -0,0", Problem.too_few_stars),
     ("B: 0,0 1,0 0,1000000", Problem.too_close),
     ("B: -1e308,0 1e308,0 0,1e308", Problem.too_wide),
+    ("B: 1h,0d,1 2h,0d,1 0,2", Problem.mixed_kinds),
+    ("B: 0,0 1,0 0,2/1h,0d,1", Problem.mixed_kinds),
+    ("B: 1h,0d,1 2h,0d,1 1h,5d,1 C: 1h,0d,1 2h,0d,1 1h,6d,1", Problem.two_drawings),
+    ("B: 0,0 1,0 0,3 C: 1h,0d,1 2h,0d,1 1h,6d,1", Problem.two_drawings),
+    ("B: 1h,0d,1 2h,0d,1 1h", Problem.bad_atlas_star),
+    ("B: 1h,0d,1 2h,0d,1 1h,5d,1,5", Problem.bad_atlas_star),
+    ("B: 1h,0d,1 2h,0d,1 1,5d,1", Problem.bad_ascension),
+    ("B: 1h,0d,1 2h,0d,1 1h,5,1", Problem.bad_declination),
+    ("B: 1h,0d,1 2h,0d,1 1h,5d,nan", Problem.bad_magnitude),
+    ("B: 1h,0d,1 2h,0d,1 1h,5d,1 1h,0d,", Problem.bad_magnitude),
+    ("B: 1h,0d 2h,0d,1 1h,5d,1 1h,0d,1", Problem.no_magnitude),
+    ("B: 1h,0d,1 2h,0d,1 1h,5d,1 1h00m,-0d,1.1", Problem.two_magnitudes),
+    ("B: 1h,0d,1 2h,0d,1 1.0h,0d", Problem.too_few_stars),
+    ("B: 0h,90d,1 6h,90d,1 0h,80d,1", Problem.too_close),
+    ("B: 0h,90d,1 6h,90d,1 12h,90d,1", Problem.too_close),
+    ("B: 0h,0d,1 3h,20d,1 6h00m12s,0d,1", Problem.span_too_wide),
+    ("B: 0h,0d,1 8h,0d,1 16h,0d,1", Problem.span_too_wide),
   )
   expect parse("A: 0,0 1,0 0,2\n\n{line}") fails BadLine { number: 3, problem }
 }
@@ -63,4 +80,36 @@ test "the patterns that come with the program can be read" {
   patterns = parse(northern.utf8() else panic("it's text"))
   expect patterns.map(pattern => pattern.name) == ["Cassiopeia", "Cepheus", "Northern Cross"]
   expect patterns.map(each => (each.stars.size, each.lines.size)) == [(5, 4), (5, 6), (5, 4)]
+}
+
+test "an atlas star is the same however it's written, with or without its magnitude" {
+  again = each("6.75h,-16.7d,-1.50", "06h45m00s,-16d42.0m")
+  pattern = parse("A: 6h45m,-16d42m,-1.5 7.655h,5.22d,0.4 / 5h55.2m,+7d24m,0.5 {again}")[0]
+  expect pattern.stars.size == 3
+  expect pattern.lines.map(line => (line.from, line.to)) == [(0, 1), (2, 0)]
+}
+
+test "an atlas pattern is drawn with north up and east left, across 0h" {
+  expect parse("A: 23h,0d,1 0h,15d,1 1h,0d,1 0h,-15d,1")[0].stars
+    == parse("A: 1,0 0,1 -1,0 0,-1")[0].stars
+}
+
+test "a span that rounds to 90.0 is allowed" {
+  expect parse("A: 0h,0d,1 3h,20d,1 6h00m11.9s,0d,1")[0].atlas?.span == 90.0
+}
+
+test "an x,y drawing's name may still have an atlas star after a colon" {
+  expect parse("M42: 5h35m,-5d23m,4: 0,0 1,0 0,2")[0].name == "M42: 5h35m,-5d23m,4"
+}
+
+test "any places, however close, give a pattern or a message" (stars: List<(u8, u8)>, zeros: u8) {
+  scale = "0".repeat(zeros % 20)
+  degrees = each("0", "-89")
+  words = stars.map(((around, up)) => "23.{scale}{around}h,{degrees}.{scale}{up}d,1")
+  patterns = parse("A: {words.join(" ")}") catch e {
+    expect e.problem is :too_few_stars | :too_close
+    return
+  }
+
+  expect patterns[0].stars.all(star => 0 <= star.x <= 10_000 and 0 <= star.y <= 10_000)
 }
