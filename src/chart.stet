@@ -1,7 +1,8 @@
 // Draws the round star chart, with or without its solution.
 import markup
 import random
-import ./ink { Brightness, Pen, Spot, Theme }
+import ./ink { Dots, Pen, Spot, Theme }
+import ./magnitude { Brightness }
 import ./pattern { Pattern }
 import ./point { Point }
 import ./pose { Figure }
@@ -29,27 +30,40 @@ pub fn draw(puzzle: Puzzle, view: View, theme: Theme) -> Html {
 }
 
 fn draw_stars(puzzle: Puzzle, theme: Theme) -> List<Html> {
-  puzzle.stars.map(star => ink.star(on_page(star), brightness(star, puzzle), theme))
+  dots = dots_for(puzzle)
+  puzzle.stars.map(star => ink.star(on_page(star), brightness(star, puzzle), dots, theme))
+}
+
+// All the stars share one set of dots, or else an atlas pattern's would stand out from the field.
+pub fn dots_for(puzzle: Puzzle) -> Dots {
+  if puzzle.uses_atlas() { :distinct } else { :subtle }
 }
 
 fn on_page(star: Point) -> Spot { Spot(center.x + star.x, center.y - star.y) }
 
-// Anchors are bright, which gives the eye somewhere to start. A decoy's are as bright as an
-// answer's, and everything else depends only on where the star is.
+// A pattern's marks give the eye somewhere to start. A decoy has the same ones as an answer, and
+// everything else depends only on where the star is.
 fn brightness(star: Point, puzzle: Puzzle) -> Brightness {
-  claim if anchors_a_figure(star, puzzle) { result is :bright }
+  claim every mark: Brightness {
+    if is_marked(star, mark, puzzle) { result == mark }
+  }
+
+  if planted_mark(star, puzzle) is some(mark) { return mark }
 
   var rng = random.stream(star.x, star.y)
-  is_lucky = rng.below(bright_odds) == 0 and puzzle.sky.field.has(star)
-  if is_lucky or puzzle.sky.hidden.any(hidden => is_anchor(star, hidden)) { return :bright }
+  if rng.below(bright_odds) == 0 and puzzle.sky.field.has(star) { return :bright }
   [Brightness.dim, :modest, :middling][rng.below(3)]
 }
 
-fn is_anchor(star: Point, hidden: Hidden) -> Bool {
-  [hidden.pattern.head, hidden.pattern.tail].any(part => {
-    hidden.answer.stars[part] == star
-      or hidden.decoys.any(decoy => decoy.figure.stars[part] == star)
-  })
+fn planted_mark(star: Point, puzzle: Puzzle) -> Brightness? {
+  for hidden in puzzle.sky.hidden {
+    if hidden.answer.stars.find(star) is some(part) { return hidden.pattern.mark(part) }
+    for decoy in hidden.decoys {
+      if decoy.figure.stars.find(star) is some(part) { return hidden.pattern.mark(part) }
+    }
+  }
+
+  none
 }
 
 fn draw_dial(theme: Theme) -> Html {
@@ -120,24 +134,33 @@ fn badge_spot(hidden: Hidden, taken: [Point]) -> Point {
   spots.max_by(spot => spot.squared_clearance(taken)) else panic("there are ten spots")
 }
 
-// The puzzles have the same stars, the same field and the same anchors. They may differ in their
-// patterns, in which stars belong together, and in which figures are the answers.
+// The puzzles have the same stars, the same field and the same marked stars, and both or neither
+// use an atlas. They may differ in their patterns, in which stars belong together, and in which
+// figures are the answers.
 spec fn differ_only_in_solution(a: Puzzle, b: Puzzle) -> Bool {
-  a.stars == b.stars and every star in a.stars {
+  a.stars == b.stars and a.uses_atlas() == b.uses_atlas() and every star in a.stars {
     a.sky.field.has(star) == b.sky.field.has(star)
-      and anchors_a_figure(star, a) == anchors_a_figure(star, b)
+      and every mark: Brightness { is_marked(star, mark, a) == is_marked(star, mark, b) }
   }
 }
 
-spec fn anchors_a_figure(star: Point, puzzle: Puzzle) -> Bool {
+spec fn is_marked(star: Point, mark: Brightness, puzzle: Puzzle) -> Bool {
   any hidden in puzzle.sky.hidden {
-    anchors(star, hidden.answer, hidden.pattern)
-      or any decoy in hidden.decoys { anchors(star, decoy.figure, hidden.pattern) }
+    is_marked_in(star, mark, hidden.answer, hidden.pattern)
+      or any decoy in hidden.decoys { is_marked_in(star, mark, decoy.figure, hidden.pattern) }
   }
 }
 
-spec fn anchors(star: Point, figure: Figure, pattern: Pattern) -> Bool {
-  figure.stars.get(pattern.head) == star or figure.stars.get(pattern.tail) == star
+// An atlas pattern marks all of its stars, and any other marks its anchors.
+spec fn is_marked_in(star: Point, mark: Brightness, figure: Figure, pattern: Pattern) -> Bool {
+  if pattern.atlas is some(atlas) {
+    any part in 0..figure.stars.size {
+      figure.stars[part] == star and atlas.marks.get(part) == mark
+    }
+  } else {
+    mark is :bright
+      and (figure.stars.get(pattern.head) == star or figure.stars.get(pattern.tail) == star)
+  }
 }
 
 // Nothing in the sky's chart, not even in its source, tells an answer from a decoy.
@@ -151,8 +174,13 @@ pub proof fn chart_hides_the_solution(a: Puzzle, b: Puzzle, theme: Theme) {
   prove identical(draw_stars(a, theme), draw_stars(b, theme))
 }
 
-// Unless it's bright, a star looks the same whether it's in an answer, a decoy or the field.
+// Unless it's bright or from an atlas, a star looks the same whether it's in an answer, a decoy or
+// the field.
 pub proof fn size_is_no_hint(star: Point, a: Puzzle, b: Puzzle) {
+  require every mark: Brightness {
+    if is_marked(star, mark, a) or is_marked(star, mark, b) { mark is :bright }
+  }
+
   claim if brightness(star, a) returns first and brightness(star, b) returns second {
     first == second or first is :bright or second is :bright
   }

@@ -1,7 +1,7 @@
 import ./pattern { Line }
 import ./pose { Pose }
 import ./rules { usual_rules }
-import ./samples { hidden_kite, kite, points, shape, unmoved }
+import ./samples { from_atlas, hidden_kite, kite, points, shape, unmoved }
 import ./sky { Sky }
 
 fn sample() -> Puzzle {
@@ -31,6 +31,17 @@ test "a decoy has the same bright stars as its answer" {
   puzzle = sample()
   figure = each(puzzle.sky.hidden[0].answer, puzzle.sky.hidden[0].decoys[0].figure)
   expect figure.stars.map(star => brightness(star, puzzle) is :bright) == [true, true, false, false]
+}
+
+test "an atlas star has its own mark in the answer and in a decoy, even as the stray" (
+  marks: [Brightness; 4],
+) {
+  var sky = sample().sky
+  sky.hidden[0].pattern = from_atlas(kite(), marks)
+  puzzle = Puzzle(sky, usual_rules) else panic("it's fair")
+  for figure in [puzzle.sky.hidden[0].answer, puzzle.sky.hidden[0].decoys[0].figure] {
+    expect figure.stars.map(star => brightness(star, puzzle)) == marks
+  }
 }
 
 test "the chart is the same if an answer and its decoy trade places" {

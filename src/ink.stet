@@ -1,6 +1,7 @@
 // Colors, and the SVG marks that the pictures are made of. Here y grows downward, as on a page.
 import markup
 import unicode
+import ./magnitude { Brightness }
 import ./pattern { Line }
 import ./point { Point }
 
@@ -41,20 +42,27 @@ pub fn Theme.accent(self, index: Size) -> Text {
   }
 }
 
-pub table Brightness | radius: Str {
-  dim                | "2.6"
-  modest             | "3.1"
-  middling           | "3.6"
-  bright             | "5"
+// Dots differ more on a sheet where they can stand for magnitudes.
+pub type Dots = subtle | distinct
+
+table radius(brightness: Brightness, dots: Dots) -> Str {
+  :dim      | :subtle   => "2.6"
+  :modest   | :subtle   => "3.1"
+  :middling | :subtle   => "3.6"
+  :dim      | :distinct => "2"
+  :modest   | :distinct => "3"
+  :middling | :distinct => "4"
+  :bright   | _         => "5"
 }
 
-// This leaves a little room between a bright dot and a middling one.
+// Stars that are farther apart than this don't touch, unless both are bright.
 const dot_gap = 9
+pub const bright_gap = 10
 
-pub fn are_apart(stars: [Spot]) -> Bool {
+pub fn are_apart(stars: [Spot], gap: Int = dot_gap) -> Bool {
   points = stars.map(star => Point(star.x.units, star.y.units))
   for i, point in points {
-    if not point.is_clear_of(points[..i], whole(dot_gap).units) { return false }
+    if not point.is_clear_of(points[..i], whole(gap).units) { return false }
   }
 
   true
@@ -63,9 +71,9 @@ pub fn are_apart(stars: [Spot]) -> Bool {
 expect are_apart([Spot(0, 0), Spot(50, 0), Spot(9, 1)])
 expect not are_apart([Spot(0, 0), Spot(50, 0), Spot(0, 9)])
 
-pub fn star(at: Spot, brightness: Brightness, theme: Theme) -> Html {
+pub fn star(at: Spot, brightness: Brightness, dots: Dots, theme: Theme) -> Html {
   dot: Html = """
-    <circle class="star" cx="{number(at.x)}" cy="{number(at.y)}" r="{brightness.radius}" fill="{theme.star}"/>\n
+    <circle class="star" cx="{number(at.x)}" cy="{number(at.y)}" r="{radius(brightness, dots)}" fill="{theme.star}"/>\n
     """
   if brightness is not :bright { return dot }
 

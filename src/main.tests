@@ -193,7 +193,15 @@ fn atlas_lines(names: [Str]) -> Text {
   names.flat_map(name => lines.filter(line => line.starts_with("{name}:"))).join("\n")
 }
 
-data AtlasOrder { file: Text, arguments: Text, hid: Text, removed: Int, spans: List<(Text, Text)> }
+// `radii` has those of each card's stars.
+data AtlasOrder {
+  file: Text,
+  arguments: Text,
+  hid: Text,
+  removed: Int,
+  spans: List<(Text, Text)>,
+  radii: Text,
+}
 
 const atlas_orders: List<AtlasOrder> = [
   AtlasOrder {
@@ -202,6 +210,7 @@ const atlas_orders: List<AtlasOrder> = [
     hid: "3 patterns and 6 decoys among 103 stars",
     removed: 0,
     spans: [("Orion", "18.6"), ("Cassiopeia", "13.3"), ("Leo", "30.5")],
+    radii: "5445444 45533 323525343",
   },
   AtlasOrder {
     file: atlas_lines(["Great Square", "Southern Cross", "Lyra"]),
@@ -209,6 +218,7 @@ const atlas_orders: List<AtlasOrder> = [
     hid: "3 patterns and 6 decoys among 79 stars",
     removed: 5,
     spans: [("Great Square", "20.6"), ("Southern Cross", "6.0"), ("Lyra", "7.5")],
+    radii: "3553 5453 52252",
   },
   AtlasOrder {
     file: "Kite: 0,0 2,3 0,4 -1,3 0,0\n"
@@ -218,6 +228,7 @@ const atlas_orders: List<AtlasOrder> = [
     hid: "3 patterns and 6 decoys among 79 stars",
     removed: 7,
     spans: [("Belt and Sword", "5.7")],
+    radii: "5454 4553 44455",
   },
   AtlasOrder {
     file: "Winter Triangle: 6h45m,-16d42m,-1.5 7.655h,5.22d,0.4 5h55.2m,+7d24m,0.5 "
@@ -227,10 +238,17 @@ const atlas_orders: List<AtlasOrder> = [
     hid: "2 patterns and 2 decoys among 36 stars",
     removed: 26,
     spans: [("Winter Triangle", "27.1"), ("Round the Pole", "26.1")],
+    radii: "555 55222",
   },
 ]
 
-test "hides atlas patterns, and prints their spans" with scenarios {
+fn radii_in(svg: Str) -> Text {
+  stars_in(svg)
+    .filter_map(star => star.cut_text(" r=").1.map(rest => rest.replace("\"", "")))
+    .join("")
+}
+
+test "hides atlas patterns, marks their stars and prints their spans" with scenarios {
   set_time_limit(120s)
   order = each(atlas_orders)
   with_tool(() => {
@@ -242,6 +260,11 @@ test "hides atlas patterns, and prints their spans" with scenarios {
       Saved sky.svg and key.svg in out\n
       """
     expect run_command("-o out --seed 1 {order.arguments} p.txt") == CommandResult { stdout }
+
+    cards = saved("out/sky.svg")
+      .split_text(`class="card"`)
+      .map(card => radii_in(card.cut_text("</svg>").0))
+    expect cards[1..].join(" ") == order.radii
   })
 }
 

@@ -1,4 +1,5 @@
 import ./exact { between }
+import ./magnitude { Brightness }
 import ./point { Point }
 import ./sphere { Degrees }
 
@@ -9,7 +10,7 @@ pub const min_stars = 3
 pub data Line { from: Size, to: Size }
 
 // What an atlas says of a pattern besides its shape. The span is its widest angle in the real sky.
-pub data Atlas { span: Degrees }
+pub data Atlas { span: Degrees, marks: List<Brightness> }
 
 // A constellation to look for. Its anchors, `head` and `tail`, are the positions of the two stars
 // that are farthest apart, and its size is the distance between them.
@@ -20,7 +21,10 @@ pub type Pattern {
   pub readonly head: Size,
   pub readonly tail: Size,
   pub readonly atlas: Atlas?,
-} where head < stars.size, tail < stars.size
+}
+  where head < stars.size,
+    tail < stars.size,
+    if atlas is some(known) { known.marks.size == stars.size }
   claim is_farthest_pair(@stars, @head, @tail)
 
   // The search divides by the size.
@@ -86,6 +90,12 @@ pub fn Pattern.pinning_pairs(self) -> List<(Point, Point)> {
 pub fn Pattern.lone_stars(self) -> List<Int> {
   positions = List.filled_by(@stars.size, i => i)
   positions.filter(i => not @lines.any(line => line.from == i or line.to == i))
+}
+
+// Returns the mark that a star has wherever the pattern is drawn, or none if it may be any dot.
+pub fn Pattern.mark(self, part: Size) -> Brightness? {
+  if @atlas is some(known) { return known.marks[part] }
+  if part == @head or part == @tail { :bright } else { none }
 }
 
 // The step from the head to the tail.

@@ -6,6 +6,7 @@
 // The pen goes from star to star, and lifts at a slash. A star that's named again is the same star.
 import vectors { Vec2, vec2 }
 import ./atlas { AtlasStar }
+import ./magnitude
 import ./pattern { Atlas, Line, Pattern, min_stars }
 import ./point { Point }
 import ./sphere { Degrees }
@@ -105,7 +106,8 @@ fn parse_atlas_drawing(name: Str, drawing: Str) -> Pattern {
   if widest < smallest_shape { fail Problem.too_close }
 
   flat = to_whole_numbers(sphere.flatten(directions))
-  Pattern(name, flat, lines, Atlas { span }) else fail Problem.too_close
+  marks = magnitude.marks(stars.map(star => star.magnitude))
+  Pattern(name, flat, lines, Atlas { span, marks }) else fail Problem.too_close
 }
 
 // `position_of` says which of the pattern's stars a word names.

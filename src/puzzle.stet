@@ -96,6 +96,10 @@ pub fn Puzzle.new(take sky: Sky, rules: Rules) -> Puzzle? {
   Puzzle { sky, stars, rules }
 }
 
+pub fn Puzzle.uses_atlas(self) -> Bool {
+  @sky.hidden.any(hidden => hidden.pattern.atlas is not none)
+}
+
 fn check_hidden(hidden: Hidden, stars: [Point], rules: Rules) -> Bool {
   claim if result { is_fair(hidden, stars, rules) }
 

@@ -1,5 +1,6 @@
 // Patterns and settings that several modules' tests share.
-import ./pattern { Pattern }
+import ./magnitude { Brightness }
+import ./pattern { Atlas, Pattern }
 import ./point { Point }
 import ./pose { Figure, Matching, Pose }
 import ./sky { Hidden }
@@ -11,6 +12,11 @@ pub fn points(pairs: [(Int, Int)]) -> List<Point> { pairs.map(((x, y)) => Point(
 
 pub fn shape(name: Str, pairs: [(Int, Int)]) -> Pattern {
   Pattern(name, points(pairs), []) else panic("a sample has to be a valid pattern")
+}
+
+pub fn from_atlas(drawing: Pattern, marks: [Brightness]) -> Pattern {
+  Pattern(drawing.name, drawing.stars, drawing.lines, Atlas { span: 18.6, marks })
+    else panic("it's as valid as the drawing")
 }
 
 // Its size is 200, and its first two stars are its anchors.

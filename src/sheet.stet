@@ -1,7 +1,8 @@
 // Lays out a whole page: the chart, with the patterns and the instructions alongside.
 import markup
 import ./chart { View }
-import ./ink { Pen, Spot, Theme, label, whole }
+import ./ink { Dots, Pen, Spot, Theme, label, whole }
+import ./magnitude { Brightness }
 import ./pattern { Pattern }
 import ./point { Point }
 import ./puzzle { Puzzle }
@@ -17,7 +18,9 @@ const panel = Area { corner: Point(1160, 135), width: 500, height: 810 }
 const card_gap = 12
 
 // A star that's lost under another would have the reader looking for the wrong pattern.
-type CardStars = List<Spot> where ink.are_apart(it)
+type CardStars = List<(Spot, Brightness)>
+  where ink.are_apart(it.map(star => star.0)),
+    ink.are_apart(it.filter(star => star.1 is :bright).map(star => star.0), ink.bright_gap)
 
 // This pattern's card is too small to show all of its stars.
 pub data Blurred { pattern: Text }
@@ -41,7 +44,7 @@ fn page_around(drawn_chart: Html, puzzle: Puzzle, view: View, seed: u64, theme: 
     {label("Sky no. {seed} · {puzzle.stars.size} stars", Spot(panel.corner.x, 108), 20, theme.faint)}
     {drawn_chart}
     {draw_ruler(puzzle.rules, theme)}
-    {draw_cards(puzzle.sky.hidden.map(hidden => hidden.pattern), theme)}
+    {draw_cards(puzzle.sky.hidden.map(hidden => hidden.pattern), chart.dots_for(puzzle), theme)}
     {draw_notes(notes(puzzle, view), theme)}
     </svg>\n
     """
@@ -125,8 +128,11 @@ fn draw_ruler(rules: Rules, theme: Theme) -> Html {
   Html.join(parts)
 }
 
-fn draw_cards(patterns: [Pattern], theme: Theme) -> List<Html> {
-  List.filled_by(patterns.size, i => draw_card(patterns[i], i, card_area(i, patterns.size), theme))
+fn draw_cards(patterns: [Pattern], dots: Dots, theme: Theme) -> List<Html> {
+  List.filled_by(
+    patterns.size,
+    i => draw_card(patterns[i], i, card_area(i, patterns.size), dots, theme),
+  )
 }
 
 fn card_area(index: Size, count: Size) -> Area {
@@ -139,20 +145,16 @@ fn card_area(index: Size, count: Size) -> Area {
 }
 
 // A card that's too small for its marks is drawn larger, and then shrunk as a whole.
-fn draw_card(pattern: Pattern, index: Size, area: Area, theme: Theme) -> Html {
+fn draw_card(pattern: Pattern, index: Size, area: Area, dots: Dots, theme: Theme) -> Html {
   side = min(area.width, area.height)
   width = area.width * max(side, 220) / side
   height = area.height * max(side, 220) / side
 
   inside = Area { corner: Point(26, 66), width: width - 52, height: height - 90 }
-  stars = CardStars.of(fit(pattern.stars, inside)) else fail Blurred { pattern: pattern.name }
-  marks = List.filled_by(stars.size, i => {
-    ink.star(
-      stars[i],
-      if i == pattern.head or i == pattern.tail { :bright } else { :middling },
-      theme,
-    )
-  })
+  stars = fit(pattern.stars, inside)
+  marked = List.filled_by(stars.size, i => (stars[i], pattern.mark(i) else :middling))
+  shown = CardStars.of(marked) else fail Blurred { pattern: pattern.name }
+  marks = shown.map(((spot, mark)) => ink.star(spot, mark, dots, theme))
 
   font_size = ink.font_size_to_fit(pattern.name, width - 60).clamp(1, 22)
   """

@@ -1,7 +1,7 @@
 import random
 import ./maker { Order }
 import ./rules { usual_rules }
-import ./samples { hidden_kite, kite, points, shape }
+import ./samples { from_atlas, hidden_kite, kite, points, shape }
 import ./sky { Hidden, Sky }
 
 fn sheet_for(name: Str, view: View) -> Text {
@@ -42,9 +42,22 @@ test "the ruler's bars are as long as the stated sizes" {
 
 test "a card's bright stars are its anchors" {
   pattern = shape("Kite", [(140, 70), (0, 0), (120, -50), (200, 0)])
-  card = draw_card(pattern, 0, card_area(0, 1), :night)
+  card = draw_card(pattern, 0, card_area(0, 1), :subtle, :night)
   stars = card.text().lines().filter(line => line.contains(`class="star"`))
   expect stars.map(star => star.contains(`r="5"`)) == [false, true, false, true]
+}
+
+test "an atlas card is refused only if its drawing's would be, or two bright dots would touch" {
+  // The card draws these at a tenth of their size.
+  gap = each(90, 91, 100, 101)
+  drawing = shape("Double", [(0, 0), (gap, 0), (4480, 0)])
+  neighbor = each(Brightness.all)
+  pattern = from_atlas(drawing, [:bright, neighbor, :bright])
+  if gap <= 90 or (gap <= 100 and neighbor is :bright) {
+    expect draw_card(pattern, 0, card_area(0, 1), :distinct, :night) fails Blurred { .. }
+  } else {
+    _ = draw_card(pattern, 0, card_area(0, 1), :distinct, :night)
+  }
 }
 
 test "a card keeps the pattern's shape, the right way up" {
@@ -56,7 +69,7 @@ test "a card keeps the pattern's shape, the right way up" {
 test "a card's stars aren't rounded to whole units" {
   area = Area { corner: Point(0, 0), width: 100, height: 100 }
   spots = fit(points([(0, 0), (10_000, 0), (3333, 1)]), area)
-  expect ink.star(spots[2], :dim, :night).text().contains(`cx="33.33" cy="49.995"`)
+  expect ink.star(spots[2], :dim, :subtle, :night).text().contains(`cx="33.33" cy="49.995"`)
 }
 
 test "a pattern stays inside its area" (first: (i16, i16), rest: List<(i16, i16)>) {
@@ -81,7 +94,7 @@ test "cards stay in the panel and don't overlap" {
 // Whether a name that's so many thousandths of an em wide ends inside its card, among five cards.
 fn fits_on_card(name: Str, width: Int) -> Bool {
   area = card_area(0, 5)
-  card = draw_card(shape(name, [(0, 0), (2, 0), (0, 1)]), 0, area, :night)
+  card = draw_card(shape(name, [(0, 0), (2, 0), (0, 1)]), 0, area, :subtle, :night)
   rest = card.text().cut_text(`<text x="49" y="34" font-size="`).1 else panic("it has a name")
   font_size = rest.cut('"').0.to_int() else panic("it's a number")
   49 + font_size * width / 1000 < area.width
