@@ -1,8 +1,9 @@
 // Chooses the marks of a pattern's stars from their magnitudes. A lower one is a brighter star.
 pub type Brightness = dim | modest | middling | bright
 
-// A star has the first of these marks whose limit it's under, and otherwise it's dim.
-pub const limits = [(Brightness.bright, 1.5), (Brightness.middling, 2.5), (Brightness.modest, 3.5)]
+pub const bright_limit = 1.5
+pub const middling_limit = 2.5
+pub const modest_limit = 3.5
 
 pub fn marks(magnitudes: [F64]) -> List<Brightness> {
   require magnitudes.size >= 2
@@ -17,9 +18,7 @@ pub fn marks(magnitudes: [F64]) -> List<Brightness> {
 }
 
 fn own_mark(magnitude: F64) -> Brightness {
-  for (mark, limit) in limits {
-    if magnitude < limit { return mark }
-  }
-
-  :dim
+  if magnitude < bright_limit { return :bright }
+  if magnitude < middling_limit { return :middling }
+  if magnitude < modest_limit { :modest } else { :dim }
 }

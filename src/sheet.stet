@@ -2,7 +2,7 @@
 import markup
 import ./chart { View }
 import ./ink { Dots, Pen, Spot, Theme, label, whole }
-import ./magnitude { Brightness }
+import ./magnitude { Brightness, bright_limit, middling_limit, modest_limit }
 import ./pattern { Pattern }
 import ./point { Point }
 import ./puzzle { Puzzle }
@@ -45,7 +45,7 @@ fn page_around(drawn_chart: Html, puzzle: Puzzle, view: View, seed: u64, theme: 
     {drawn_chart}
     {draw_ruler(puzzle.rules, theme)}
     {draw_cards(puzzle.sky.hidden.map(hidden => hidden.pattern), chart.dots_for(puzzle), theme)}
-    {draw_notes(notes(puzzle, view), theme)}
+    {draw_footer(notes(puzzle, view), puzzle.uses_atlas(), theme)}
     </svg>\n
     """
   sheet.xml()
@@ -77,10 +77,15 @@ fn notes(puzzle: Puzzle, view: View) -> List<Text> {
     :sky => {
       lines.push("Each pattern is in the sky exactly once. It may be turned")
       lines.push("and resized, but it is never mirrored.")
-      lines.push("Start with its two bright stars, which are bright in the sky too.")
-      lines.push(
-        "Its size, the distance between them, is from {rules.min_size} to {rules.max_size}."
-      )
+      sizes = "from {rules.min_size} to {rules.max_size}"
+      if puzzle.uses_atlas() {
+        lines.push("Start with its bright stars, which are bright in the sky too.")
+        lines.push("Its size, between its farthest stars, is {sizes}.")
+      } else {
+        lines.push("Start with its two bright stars, which are bright in the sky too.")
+        lines.push("Its size, the distance between them, is {sizes}.")
+      }
+
       lines.push("A star is in place if it is within {rules.tolerance} of where it belongs.")
       if decoys > 0 {
         lines.push("Beware of {decoys.with_noun("decoy", "decoys")}! A decoy has one star that is")
@@ -107,9 +112,36 @@ fn has_dotted_ring(hidden: Hidden) -> Bool {
   not hidden.decoys.is_empty() and not hidden.pattern.lone_stars().is_empty()
 }
 
-fn draw_notes(lines: [Text], theme: Theme) -> List<Html> {
-  first = Spot(panel.corner.x, panel.corner.y + panel.height + 32)
-  List.filled_by(lines.size, i => label(lines[i], first.moved(0, 29 * i), 18, theme.text))
+// The legend's room comes from the notes. Smaller cards would blur more patterns, and the key may
+// have a decoy's empty place in any corner of the chart.
+fn draw_footer(lines: [Text], has_legend: Bool, theme: Theme) -> List<Html> {
+  below = Spot(panel.corner.x, panel.corner.y + panel.height)
+  if not has_legend { return draw_notes(lines, below.moved(0, 32), 29, theme) }
+  [draw_legend(below.moved(0, 175), theme)] + draw_notes(lines, below.moved(0, 10), 23, theme)
+}
+
+fn draw_notes(lines: [Text], first: Spot, spacing: Int, theme: Theme) -> List<Html> {
+  List.filled_by(lines.size, i => label(lines[i], first.moved(0, spacing * i), 18, theme.text))
+}
+
+// The entries are indented, to clear the end of the longest ruler.
+fn draw_legend(at: Spot, theme: Theme) -> Html {
+  entries: List<(Brightness, Spot, Text)> = [
+    (:bright, at.moved(24, 21), "under {bright_limit}, or one of its pattern's two brightest"),
+    (:middling, at.moved(24, 45), "under {middling_limit}"),
+    (:modest, at.moved(154, 45), "under {modest_limit}"),
+    (:dim, at.moved(284, 45), "{modest_limit} or fainter"),
+  ]
+  marks = entries.flat_map(((mark, spot, meaning)) => [
+    ink.star(spot, mark, :distinct, theme),
+    label(meaning, spot.moved(18, 5), 16, theme.faint),
+  ])
+
+  """
+    <g class="legend">
+    {label("For cards with degrees, the marks show magnitude:", at, 16, theme.faint)}
+    {marks}</g>\n
+    """
 }
 
 // Shows the stated sizes at the chart's own scale.
@@ -156,16 +188,25 @@ fn draw_card(pattern: Pattern, index: Size, area: Area, dots: Dots, theme: Theme
   shown = CardStars.of(marked) else fail Blurred { pattern: pattern.name }
   marks = shown.map(((spot, mark)) => ink.star(spot, mark, dots, theme))
 
-  font_size = ink.font_size_to_fit(pattern.name, width - 60).clamp(1, 22)
   """
     <svg class="card" x="{area.corner.x}" y="{area.corner.y}" width="{area.width}"
      height="{area.height}" viewBox="-1 -1 {width + 2} {height + 2}">
     <rect width="{width}" height="{height}" rx="12" fill="{theme.sky}" stroke="{theme.frame}"/>
     {ink.badge(Spot(27, 27), index, theme)}
-    {label(pattern.name, Spot(49, 34), font_size, theme.text)}
+    {draw_heading(pattern, width, theme)}
     {ink.group("lines", Pen { color: theme.accent(index), width: "2" }, ink.stick_figure(stars, pattern.lines))}
     {marks}</svg>\n
     """
+}
+
+// A span fits above the stars too, so that they're as large as on any other card.
+fn draw_heading(pattern: Pattern, width: Int, theme: Theme) -> List<Html> {
+  font_size = ink.font_size_to_fit(pattern.name, width - 60).clamp(1, 22)
+  atlas = pattern.atlas else return [label(pattern.name, Spot(49, 34), font_size, theme.text)]
+  [
+    label(pattern.name, Spot(49, 27), font_size, theme.text),
+    label("{atlas.span}° across", Spot(49, 49), 15, theme.faint),
+  ]
 }
 
 // The spots are the stars, moved and resized with no rounding at all. They're the same way up, as y
