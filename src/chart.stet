@@ -56,10 +56,19 @@ fn brightness(star: Point, puzzle: Puzzle) -> Brightness {
 }
 
 fn planted_mark(star: Point, puzzle: Puzzle) -> Brightness? {
+  claim every mark: Brightness { (result == mark) == is_marked(star, mark, puzzle) }
+
   for hidden in puzzle.sky.hidden {
-    if hidden.answer.stars.find(star) is some(part) { return hidden.pattern.mark(part) }
+    if hidden.answer.stars.find(star) is some(part) {
+      proof has_one_mark(puzzle, hidden, hidden.answer, part)
+      return hidden.pattern.mark(part)
+    }
+
     for decoy in hidden.decoys {
-      if decoy.figure.stars.find(star) is some(part) { return hidden.pattern.mark(part) }
+      if decoy.figure.stars.find(star) is some(part) {
+        proof has_one_mark(puzzle, hidden, decoy.figure, part)
+        return hidden.pattern.mark(part)
+      }
     }
   }
 
@@ -161,6 +170,24 @@ spec fn is_marked_in(star: Point, mark: Brightness, figure: Figure, pattern: Pat
     mark is :bright
       and (figure.stars.get(pattern.head) == star or figure.stars.get(pattern.tail) == star)
   }
+}
+
+// Figures share no stars, so no star can be given two marks.
+proof fn has_one_mark(puzzle: Puzzle, hidden: Hidden, figure: Figure, part: Size) {
+  require puzzle.sky.hidden.has(hidden), hidden.has_figure(figure), part < figure.stars.size
+  claim every i, star in figure.stars {
+    if star == figure.stars[part] { i == part }
+  }
+
+  claim every mark: Brightness {
+    is_marked(figure.stars[part], mark, puzzle)
+      == is_marked_in(figure.stars[part], mark, figure, hidden.pattern)
+  }
+
+  prove puzzle.stars.all_distinct(each => each)
+
+  permutation_count_of(puzzle.stars, puzzle.sky.planted(), figure.stars[part])
+  sky.has_one_role(puzzle.sky, hidden, figure, figure.stars[part])
 }
 
 // Nothing in the sky's chart, not even in its source, tells an answer from a decoy.

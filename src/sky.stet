@@ -25,6 +25,59 @@ spec fn Hidden.planted(self) -> [Point] {
 // The stars of every answer and decoy, and the field. One that's in two of them is listed twice.
 pub spec fn Sky.planted(self) -> [Point] { @hidden.flat_map(hidden => hidden.planted()) + @field }
 
+pub spec fn Hidden.has_figure(self, figure: Figure) -> Bool {
+  figure == @answer or any decoy in @decoys { figure == decoy.figure }
+}
+
+// No other pattern, and no other figure, has this star.
+pub spec fn Sky.has_only_in(self, star: Point, owner: Hidden, figure: Figure) -> Bool {
+  every hidden in @hidden {
+    (if hidden.answer.stars.has(star) { hidden == owner and hidden.answer == figure })
+      and every decoy in hidden.decoys {
+        if decoy.figure.stars.has(star) { hidden == owner and decoy.figure == figure }
+      }
+  }
+}
+
+// A star that's planted only once is one part, of one figure, of one pattern.
+pub proof fn has_one_role(sky: Sky, owner: Hidden, figure: Figure, star: Point) {
+  require sky.planted().count_of(star) <= 1
+  require sky.hidden.has(owner), owner.has_figure(figure), figure.stars.has(star)
+  claim figure.stars.count_of(star) == 1 and sky.has_only_in(star, owner, figure)
+
+  is_in_one_piece(sky.hidden, hidden => hidden.planted(), star)
+  prove owner.planted().has(star) and owner.planted().count_of(star) <= 1
+  is_in_one_piece(owner.decoys, decoy => decoy.figure.stars, star)
+  prove every hidden in sky.hidden {
+    if hidden.planted().has(star) { hidden == owner }
+  }
+
+  prove every hidden in sky.hidden {
+    every decoy in hidden.decoys {
+      if decoy.figure.stars.has(star) { hidden.planted().has(star) }
+    }
+  }
+
+  prove every decoy in owner.decoys {
+    if decoy.figure.stars.has(star) { decoy.figure == figure }
+  }
+}
+
+proof fn is_in_one_piece<T: Exact>(owners: [T], piece: fn(T) -> [Point], star: Point) {
+  require owners.flat_map(piece).count_of(star) <= 1
+  claim every owner in owners {
+    piece(owner).count_of(star) <= owners.flat_map(piece).count_of(star)
+  }
+
+  claim every i in 0..owners.size {
+    every j in 0..i {
+      not (piece(owners[i]).has(star) and piece(owners[j]).has(star))
+    }
+  }
+
+  if not owners.is_empty() { is_in_one_piece(owners[..owners.size - 1], piece, star) }
+}
+
 pub fn Hidden.stars(self) -> List<Point> {
   claim result == @planted()
   claim are_among(@answer.stars, result)
