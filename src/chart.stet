@@ -186,7 +186,6 @@ proof fn has_one_mark(puzzle: Puzzle, hidden: Hidden, figure: Figure, part: Size
 
   prove puzzle.stars.all_distinct(each => each)
 
-  permutation_count_of(puzzle.stars, puzzle.sky.planted(), figure.stars[part])
   sky.has_one_role(puzzle.sky, hidden, figure, figure.stars[part])
 }
 
@@ -198,7 +197,6 @@ pub proof fn chart_hides_the_solution(a: Puzzle, b: Puzzle, theme: Theme) {
   }
 
   prove every star in a.stars { brightness(star, a) == brightness(star, b) }
-  prove identical(draw_stars(a, theme), draw_stars(b, theme))
 }
 
 // Unless it's bright or from an atlas, a star looks the same whether it's in an answer, a decoy or

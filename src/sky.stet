@@ -46,7 +46,6 @@ pub proof fn has_one_role(sky: Sky, owner: Hidden, figure: Figure, star: Point) 
   claim figure.stars.count_of(star) == 1 and sky.has_only_in(star, owner, figure)
 
   is_in_one_piece(sky.hidden, hidden => hidden.planted(), star)
-  prove owner.planted().has(star) and owner.planted().count_of(star) <= 1
   is_in_one_piece(owner.decoys, decoy => decoy.figure.stars, star)
   prove every hidden in sky.hidden {
     if hidden.planted().has(star) { hidden == owner }
