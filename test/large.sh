@@ -8,6 +8,10 @@ test "$(sed -n '/id="stars"/,/<\/g>/p' dense/sky.svg | grep -c 'class="star"')" 
 "$PROGRAM" -o many --seed 1 --invent 40 --stars 7 --tolerance 1 --decoys 0
 test "$(grep -c 'class="answer"' many/key.svg)" = 40
 
+atlas="$(dirname "$0")/../patterns/atlas.txt"
+"$PROGRAM" -o real --seed 1 --pick Leo --pick Orion --tolerance 1 --decoys 10 --field 1000 "$atlas"
+test "$(sed -n '/id="stars"/,/<\/g>/p' real/sky.svg | grep -c 'class="star".* r="[2-5]"')" = 1176
+
 # An endless order has to stop once the sky is full.
 for option in --field --decoys --invent; do
   code=0
