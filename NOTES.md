@@ -27,7 +27,7 @@
 - A huge order isn't refused at once. The maker tries until the sky is full, so that it can say how many stars fitted.
 - All stars are more than 16 units apart. Answers and decoys share no stars.
 - A pattern is refused if two of its stars would be 9 or less apart on its card, or two bright ones 10 or less, where their dots would blur. Fewer patterns have larger cards.
-- Unless its pattern is from an atlas, an answer or a decoy has its anchors drawn bright. So is about one field star in ten. Brightness is only a hint, and plays no part in matching.
+- The anchors of every answer and decoy are drawn bright, unless the pattern is from an atlas. About one field star in ten is bright too. Brightness is only a hint, and plays no part in matching.
 - A decoy's stray star is off by between one and about one and a half times `--miss`. Its empty place may be outside the sky, but is always on the page and clear of the cards.
 - Both pictures have a card for each pattern: the file's, in its order, and then the invented ones. The cards are on the page, clear of each other, the chart and the notes.
 - In the key, an answer is solid and a decoy is dotted, each in its own card's color. There are six colors, so the seventh pattern has the first one's.
