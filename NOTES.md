@@ -1,12 +1,12 @@
 # Notes
 
 ## Open questions
-- **Should a line with atlas stars, a second colon and then an `x,y` drawing be refused?** `Belt: 5h,1d,2 6h,2d,2 7h,0d,2 Kite: 0,0 2,3 0,4` has always worked, as one drawing with a long name. Orders that work have to stay the same, so it still does, though it may be two lines that were joined by mistake.
-- **May two bright dots overlap on a card?** An atlas pattern's bright stars can be neighbors, and their dots touch at 10 apart. No two dots on a card may overlap, so that's refused, although the same `x,y` drawing passes at anything over 9.
+- **Should `--mirror` flip real constellations too?** It was asked for every answer and decoy, but rule 10 says that a real constellation is never mirrored, and the request didn't lift that. So an atlas pattern's answer and decoys stay as they are overhead, and only `x,y` and invented patterns are flipped. The note still says "it may be mirrored", even if every pattern on the sheet is from an atlas.
+- **Should other joined lines be refused if the first has only slashes between its stars?** `A: 0,0/1,0/0,2 B: 0,0 1,0 0,3` has always worked, as one drawing with a long name, and so it still does. Such a line is refused only if it has atlas stars and then an `x,y` drawing.
 
 ## Rules that must always hold
-1. Every pattern, exactly as its card draws it, is really in the sky, at one of the stated sizes, where the key shows it.
-2. No pattern is there a second time, within the stated sizes and tolerance.
+1. Every pattern, exactly as its card draws it, is really in the sky, at one of the stated sizes, where the key shows it. Only with `--mirror` may it be flipped over.
+2. No pattern is there a second time, within the stated sizes and tolerance. With `--mirror`, a mirror image counts.
 3. Every decoy has one star out of place, by a distance that I can see.
 4. Breaking up an accidental copy never takes a star from a real answer.
 5. The sky and the key show the same stars, and the sky doesn't give the answers away.
@@ -17,7 +17,7 @@
 10. A real constellation has the shape that I see overhead, never mirrored.
 
 ## Other rules
-- A mirror image isn't a copy. No answer is mirrored, the sheet says so, and one that turns up by chance stays. About one usual sky in thirteen has one.
+- Without `--mirror`, a mirror image isn't a copy. No answer or decoy is mirrored, the sheet says so, and one that turns up by chance stays. About one usual sky in thirteen has one.
 - Stars count as a copy if the pattern can be laid over them in *any* way, at a stated size, with each of its stars within the tolerance of its own star in the sky. The anchors may be off by as much as the rest.
 - A symmetric pattern that fits its own stars in several ways, as a square does, appears once.
 - A decoy's miss is visible if, with the rest of it lined up, its last star is off by more than `--miss`. If the pattern is nudged to share that error out, some star is still off by more than twice the tolerance, and by more than 5, which is about 1 mm on A4.
@@ -34,7 +34,7 @@
 - In the key, a decoy's star that's on none of its pattern's lines has a dotted ring in the pattern's color, and so does such a stray star, where it really is. A star is on a line if the pen joins it to another, and not if a line merely passes over it. The ring is a little wider than an answer's. Only a key with such a ring has the note about it, which comes last.
 - A decoy is passed over if resizing the pattern, or laying it on another way, would hide its miss. So a star that's far from all the others may never be the stray.
 - Answers try to keep away from each other, so they're a little likelier than decoys to be near the edge or in an open patch.
-- A pattern's name may have a colon, but not one with stars after it. In the name of an `x,y` drawing, only `x,y` stars count. A long name is drawn smaller, to fit its card.
+- A pattern's name may have a colon, but not one with stars of either kind after it, even a single star. A long name is drawn smaller, to fit its card.
 - `--miss` is at least 16, and at least six times `--tolerance`. `--min-size` is less than `--max-size`.
 - The output folder is made if it's missing, and an earlier sky and key there are replaced, unless either is read-only. They stay until both new pictures are written, so a full disk spares them. A run that's cut short after that may leave a sky with no key, but never with the wrong one.
 
@@ -47,3 +47,10 @@
 - If an atlas pattern is hidden, every dot on the sheet has a radius of 2, 3 or 4, in place of 2.6, 3.1 or 3.6. The sky's notes then don't say that the bright stars are the farthest apart. Atlas lines that aren't picked change nothing.
 - Such a sheet has its legend under the notes, which are set closer to make room, since a decoy's empty place may be in any corner of the chart. A card's span is under its name, and takes no room from its stars.
 - `--pick` goes by the exact name, and makes the puzzle that a file of just those lines would. Every line still has to be valid.
+
+### With `--mirror`
+- Each answer and each decoy has its own even chance of being a mirror image, unless it's from an atlas. That's drawn from the seed once, before any place is tried. A sheet may happen to have none.
+- A mirror image of any pattern is a copy, even of one from an atlas, since the sheet says that it may be. So one that turns up by chance is broken up, and a decoy has to miss its pattern's mirror image too.
+- Two supplied patterns that are mirror images of each other are refused, as two that are alike are. A pattern that's its own mirror image appears once.
+- The cards are those that the seed makes without `--mirror`, except that an invented shape is passed over if it's too like another pattern's mirror image. The sky is a different one.
+- In the sky's first note, "but it is never mirrored." becomes "and it may be mirrored." The key and the printed lines don't say which figures are.
