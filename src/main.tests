@@ -4,10 +4,12 @@ import sha256
 import server/scenarios { CommandResult, check_concurrent, main_host, read_file, run_command }
 
 const kite = "Kite: 0,0 14,7 20,0 12,-5 0,0\n"
+const hook = "Hook: 0,0 0,6 2,8 5,7 3,4\n"
 
 fn with_tool(scene: fn()) {
   twice = kite + "Another {kite}"
   short = kite + "Pair: 0,0 1,1"
+  joined = hook + "Belt: 5h,1d,2 6h,2d,2 7h,0d,2 Kite: 0,0 2,3 0,4 -1,3\n"
   files: List<(Str, [u8])> = [
     ("kite.txt", kite),
     ("key.svg", kite),
@@ -19,6 +21,8 @@ fn with_tool(scene: fn()) {
     ("sixty.txt", "Kite: 0,0 2,3 0,4 -1,3 0,0\nSlip: 5h60m,+7d,1 6h30m,+2d,2 5h,-3d,3\n"),
     ("variable.txt", "Slip: 6h,+7d,1 6h30m,+2d,2 5h,-3d,3 6h00m,7d,1.1\n"),
     ("wide.txt", "Too Wide: 0h,0d,1 3h,+20d,2 6h01m,0d,3\n"),
+    ("joined.txt", joined),
+    ("twins.txt", "Twins: 0h,0d,1 0h,0.43d,1 1h20m,+1d,3\n"),
   ]
   scenarios.run(main, autostart: false, files: files, scene)
 }
@@ -51,6 +55,19 @@ test "saves a sky and a key for a supplied pattern" with scenarios {
     expect saved("new/night/sky.svg").count(`class="answer"`) == 0
     expect saved("new/night/key.svg").count(`class="answer"`) == 1
     expect saved("new/night/key.svg").count(`class="decoy"`) == 2
+  })
+}
+
+test "a pattern's name may have a colon" with scenarios {
+  with_tool(() => {
+    scenarios.write_file("p.txt", "Week 2: The {hook}")
+    stdout = """
+      Seed 1: hid 1 pattern and 2 decoys among 15 stars.
+      Removed 0 stars to break up accidental copies.
+      Saved sky.svg and key.svg in out\n
+      """
+    expect run_command("-o out --seed 1 --field 0 p.txt") == CommandResult { stdout }
+    expect saved("out/sky.svg").contains(">Week 2: The Hook<")
   })
 }
 
@@ -303,6 +320,7 @@ test "a refusal gives its reason, and saves nothing" with scenarios {
     ("sixty.txt --pick Kite", 2, "line 2: an angle's minutes have to be under 60"),
     ("variable.txt", 2, "line 1: a star is named again with a different magnitude"),
     ("wide.txt", 2, "line 1: the stars span more than 90.0 degrees"),
+    ("joined.txt", 2, "line 2: each pattern needs a line of its own"),
     ("--invent 0", 2, "there's nothing to hide"),
     ("--stars 2", 2, "--stars"),
     ("--tolerance 0", 2, "--tolerance"),
@@ -317,6 +335,7 @@ test "a refusal gives its reason, and saves nothing" with scenarios {
     ("kite.txt --miss 400", 1, "found no place for a decoy that clearly misses Kite"),
     ("twice.txt", 1, "every place tried for Kite made an extra copy of Another Kite"),
     ("--stars 3 --invent 1 --field 500", 1, "field stars fit without"),
+    ("twins.txt --min-size 800 --max-size 900 --decoys 0 --field 0", 1, "Twins would blur"),
   )
   with_tool(() => {
     outcome = run_command("-o out --seed 1 {arguments}")

@@ -65,17 +65,21 @@ fn parse_pattern(text: Str) -> Pattern {
   if name.is_blank() { fail Problem.no_name }
   is_atlas = drawing.words().any(atlas.has_angle)
   if has_drawing(name, is_atlas) { fail Problem.two_drawings }
-  if is_atlas {
-    parse_atlas_drawing(name.trim(), drawing)
-  } else {
-    parse_flat_drawing(name.trim(), drawing)
-  }
+  if is_atlas { return parse_atlas_drawing(name.trim(), drawing) }
+
+  pattern = parse_flat_drawing(name.trim(), drawing)
+  if has_atlas_drawing(name) { fail Problem.two_drawings }
+  pattern
 }
 
-// An x,y drawing's name has always been free to hold what looks like an atlas star.
 fn has_drawing(text: Str, is_atlas: Bool) -> Bool {
   rest = text.cut(':').1 else return false
   rest.words().any(word => parse_star(word) is not none or (is_atlas and atlas.is_star(word)))
+}
+
+fn has_atlas_drawing(text: Str) -> Bool {
+  rest = text.cut(':').1 else return false
+  rest.replace("/", " ").words().any(atlas.is_star)
 }
 
 fn parse_flat_drawing(name: Str, drawing: Str) -> Pattern {

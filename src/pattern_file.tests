@@ -35,6 +35,10 @@ test "a mistake is reported with its line" {
     ("B: 0,0 1,0 0,2/1h,0d,1", Problem.mixed_kinds),
     ("B: 1h,0d,1 2h,0d,1 1h,5d,1 C: 1h,0d,1 2h,0d,1 1h,6d,1", Problem.two_drawings),
     ("B: 0,0 1,0 0,3 C: 1h,0d,1 2h,0d,1 1h,6d,1", Problem.two_drawings),
+    ("B: 1h,0d,1 2h,0d,1 1h,5d,1 C: 0,0 1,0 0,3", Problem.two_drawings),
+    ("B:1h,0d,1/2h,0d,1/1h,5d,1C: 0,0 1,0 0,3", Problem.two_drawings),
+    ("M42: 5h35m,-5d23m,4: 0,0 1,0 0,2", Problem.two_drawings),
+    ("B: 1h,0d,1 2h,0d,1 1h,5d,1 # Note: faint", Problem.bad_star),
     ("B: 1h,0d,1 2h,0d,1 1h", Problem.bad_atlas_star),
     ("B: 1h,0d,1 2h,0d,1 1h,5d,1,5", Problem.bad_atlas_star),
     ("B: 1h,0d,1 2h,0d,1 1,5d,1", Problem.bad_ascension),
@@ -69,7 +73,8 @@ test "a line may end with a bare carriage return" {
 }
 
 test "whatever comes between two patterns, both are read or the file is refused" (between: Text) {
-  patterns = parse("First: 0,0 1,0 0,2{between}Second: 0,0 1,0 0,3") catch _ { return }
+  first = each("0,0 1,0 0,2", "1h,0d,1 2h,0d,1 1h,5d,1")
+  patterns = parse("First: {first}{between}Second: 0,0 1,0 0,3") catch _ { return }
   expect patterns[0].name == "First"
   expect patterns.size >= 2 or between.has('#')
 }
@@ -98,8 +103,10 @@ test "a span that rounds to 90.0 is allowed" {
   expect parse("A: 0h,0d,1 3h,20d,1 6h00m11.9s,0d,1")[0].atlas?.span == 90.0
 }
 
-test "an x,y drawing's name may still have an atlas star after a colon" {
-  expect parse("M42: 5h35m,-5d23m,4: 0,0 1,0 0,2")[0].name == "M42: 5h35m,-5d23m,4"
+test "a name may have a colon with no stars after it" {
+  name = each("Week 2: The Hook", "Tonight: 9h, or 3d later", "5h35m,-5d23m,4: M42")
+  drawing = each("0,0 1,0 0,2", "1h,0d,1 2h,0d,1 1h,5d,1")
+  expect parse("{name}: {drawing}")[0].name == name
 }
 
 test "any places, however close, give a pattern or a message" (stars: List<(u8, u8)>, zeros: u8) {
