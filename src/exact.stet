@@ -22,6 +22,10 @@ pub spec fn Vector.times(self, other: Vector) -> Vector {
 
 pub spec fn Vector.mirrored(self) -> Vector { Vector { x: @x, y: -@y } }
 
+pub spec fn Vector.mirrored_if(self, is_mirrored: Bool) -> Vector {
+  if is_mirrored { @mirrored() } else { self }
+}
+
 pub spec fn Vector.squared_length(self) -> Int { @x * @x + @y * @y }
 
 pub spec fn Vector.is_at_most(self, length: Int) -> Bool {

@@ -73,6 +73,12 @@ pub fn Point.mirrored(self) -> Point {
   Point(@x, -@y)
 }
 
+pub fn Point.mirrored_if(self, is_mirrored: Bool) -> Point {
+  claim vector(result) == vector(self).mirrored_if(is_mirrored)
+
+  if is_mirrored { @mirrored() } else { self }
+}
+
 pub fn Point.squared_length(self) -> Int {
   claim result == vector(self).squared_length()
 

@@ -37,16 +37,23 @@ spec fn are_spread_out(stars: [Point]) -> Bool {
 // The claims spell out their own limits. If they called the check's helpers, a slip in one of those
 // would weaken the check and its claim together.
 spec fn as_stated(rules: Rules) -> Matching {
-  Matching { min_size: rules.min_size, max_size: rules.max_size, tolerance: rules.tolerance }
+  Matching {
+    min_size: rules.min_size,
+    max_size: rules.max_size,
+    tolerance: rules.tolerance,
+    may_mirror: false,
+  }
 }
 
 spec fn twice_as_loose(rules: Rules) -> Matching {
-  Matching { min_size: 0, max_size: 1000, tolerance: 2 * rules.tolerance }
+  Matching { min_size: 0, max_size: 1000, tolerance: 2 * rules.tolerance, may_mirror: false }
 }
 
 // A bright star's dot has a radius of 5. Whatever the tolerance, a pattern that comes this close to
 // every star looks like a fit.
-spec fn as_it_looks() -> Matching { Matching { min_size: 0, max_size: 1000, tolerance: 5 } }
+spec fn as_it_looks() -> Matching {
+  Matching { min_size: 0, max_size: 1000, tolerance: 5, may_mirror: false }
+}
 
 spec fn is_fair(hidden: Hidden, stars: [Point], rules: Rules) -> Bool {
   hidden.answer.is_copy_among(stars, hidden.pattern, as_stated(rules))

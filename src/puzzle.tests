@@ -90,7 +90,7 @@ test "a small tolerance doesn't let a decoy come too close to see" {
   decoy = decoy_of(comet, 3, Point(40, 0))
 
   // A larger comet comes within 5 of each of the decoy's stars, which is a bright dot's radius.
-  larger = Pose { turn: Point(120, 0), shift: Point(-30_380, 24_950), divisor: 100 }
+  larger = Pose { ..unmoved, turn: Point(120, 0), shift: Point(-30_380, 24_950), divisor: 100 }
   expect larger.fits(decoy.figure.stars, comet, Matching { ..usual_rules.matching(), tolerance: 5 })
 
   hidden = Hidden { pattern: comet, answer: Figure { stars: comet.stars, pose: unmoved } }

@@ -15,7 +15,14 @@ pub fn has_closer_fit(decoy: Decoy, pattern: Pattern, rules: Rules) -> Bool {
     for from in stars {
       for to in stars {
         if (from, to) == as_planted { continue }
-        if nearly_fits(Pose.pinned(first, second, from, to), stars, pattern, rules) { return true }
+        if nearly_fits(
+          Pose.pinned(first, second, from, to, is_mirrored: false),
+          stars,
+          pattern,
+          rules,
+        ) {
+          return true
+        }
       }
     }
   }

@@ -25,11 +25,16 @@ pub data Rules { min_size: Length, max_size: Length, tolerance: Length, miss: Le
 pub const usual_rules = Rules { min_size: 160, max_size: 320, tolerance: 4, miss: 30 }
 
 pub fn Rules.matching(self) -> Matching {
-  Matching { min_size: @min_size, max_size: @max_size, tolerance: @tolerance }
+  Matching { min_size: @min_size, max_size: @max_size, tolerance: @tolerance, may_mirror: false }
 }
 
 // Nudging and resizing a pattern can share a stray star's error among the other stars, and so hide
 // it. A decoy therefore has to fail this much kinder test too.
 pub fn Rules.lenient_matching(self) -> Matching {
-  Matching { min_size: 0, max_size: sky_width, tolerance: max(2 * @tolerance, unseen_error) }
+  Matching {
+    min_size: 0,
+    max_size: sky_width,
+    tolerance: max(2 * @tolerance, unseen_error),
+    may_mirror: false,
+  }
 }

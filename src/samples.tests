@@ -5,8 +5,15 @@ import ./point { Point }
 import ./pose { Figure, Matching, Pose }
 import ./sky { Hidden }
 
-pub const usual_matching = Matching { min_size: 160, max_size: 320, tolerance: 4 }
-pub const unmoved = Pose { turn: Point(1, 0), shift: Point(0, 0), divisor: 1 }
+pub const usual_matching = Matching {
+  min_size: 160,
+  max_size: 320,
+  tolerance: 4,
+  may_mirror: false,
+}
+
+pub const either_way = Matching { ..usual_matching, may_mirror: true }
+pub const unmoved = Pose { turn: Point(1, 0), shift: Point(0, 0), divisor: 1, is_mirrored: false }
 
 pub fn points(pairs: [(Int, Int)]) -> List<Point> { pairs.map(((x, y)) => Point(x, y)) }
 

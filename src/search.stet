@@ -12,8 +12,9 @@ import ./pose { Figure, Matching, are_among }
 // All the stars that are near the pattern's, when its anchors are pinned to one pair of stars.
 pub data Lookalike { stars: List<Point> }
 
-// The stars are in order from left to right, so that a lookup only has to read a narrow strip.
-type Search { stars: List<Point>, pattern: Pattern, matching: Matching }
+// The stars are in order from left to right, so that a lookup only has to read a narrow strip. One
+// search finds either the pattern as it's drawn, or its mirror image.
+type Search { stars: List<Point>, pattern: Pattern, matching: Matching, is_mirrored: Bool }
   claim every i in 0..@stars.size {
     every j in 0..i { @stars[j].x <= @stars[i].x }
   }
@@ -24,7 +25,24 @@ pub fn lookalikes(stars: [Point], pattern: Pattern, matching: Matching) -> List<
     if figure.is_copy_among(stars, pattern, matching) { is_reported(figure, result) }
   }
 
-  search = Search { stars: stars.sorted_by(star => star.x), pattern, matching }
+  found = one_way(stars, pattern, matching, is_mirrored: false)
+  if not matching.may_mirror { return found }
+  found + one_way(stars, pattern, matching, is_mirrored: true)
+}
+
+fn one_way(
+  stars: [Point],
+  pattern: Pattern,
+  matching: Matching,
+  is_mirrored: Bool,
+) -> List<Lookalike> {
+  claim every figure: Figure {
+    if figure.is_copy_among(stars, pattern, matching) and figure.pose.is_mirrored == is_mirrored {
+      is_reported(figure, result)
+    }
+  }
+
+  search = Search { stars: stars.sorted_by(star => star.x), pattern, matching, is_mirrored }
   var found = List<Lookalike>()
   for i, head in stars {
     invariant every figure: Figure {
@@ -44,7 +62,7 @@ pub spec fn is_reported(figure: Figure, found: [Lookalike]) -> Bool {
 }
 
 spec fn Search.seeks(self, figure: Figure) -> Bool {
-  figure.is_copy_among(@stars, @pattern, @matching)
+  figure.is_copy_among(@stars, @pattern, @matching) and figure.pose.is_mirrored == @is_mirrored
 }
 
 spec fn Search.seeks_at(self, figure: Figure, head: Point, tail: Point) -> Bool {
@@ -127,7 +145,7 @@ fn Search.candidates(self, head: Point, tail: Point, part: Size) -> List<Point> 
   }
 
   own = @pattern.stars[part]
-  spot = expected_spot(@pattern, own, head, tail)
+  spot = expected_spot(@pattern, own, head, tail, @is_mirrored)
   reach = 3 * @matching.tolerance + 1  // The extra unit is for the rounding of the spot.
   prove every figure: Figure {
     if @seeks_at(figure, head, tail) { between(spot, figure.stars[part]).is_at_most(reach) }
@@ -144,11 +162,18 @@ spec fn with_own_anchors(pattern: Pattern, star: Point) -> Triangle {
 }
 
 // Returns where one of the pattern's own stars goes if its anchors are pinned to `head` and `tail`.
-fn expected_spot(pattern: Pattern, own: Point, head: Point, tail: Point) -> Point {
+fn expected_spot(
+  pattern: Pattern,
+  own: Point,
+  head: Point,
+  tail: Point,
+  is_mirrored: Bool,
+) -> Point {
   claim with_own_anchors(pattern, own).is_pinned_near(head, tail, result)
 
-  offset = own.minus(pattern.stars[pattern.head]).times(tail.minus(head))
-  head.plus(offset.times(pattern.span().mirrored()).divided(pattern.squared_size()))
+  offset = own.minus(pattern.stars[pattern.head]).mirrored_if(is_mirrored).times(tail.minus(head))
+  span = pattern.span().mirrored_if(is_mirrored)
+  head.plus(offset.times(span.mirrored()).divided(pattern.squared_size()))
 }
 
 fn Search.stars_near(self, spot: Point, distance: Size) -> List<Point> {
