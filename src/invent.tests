@@ -1,9 +1,9 @@
 import ./rules { usual_rules }
-import ./samples { kite, points, shape }
+import ./samples { kite, mirror_rules, points, shape }
 
-fn invented(count: Size, stars: StarCount, seed: Int) -> List<Pattern> {
+fn invented(count: Size, stars: StarCount, seed: Int, rules: Rules = usual_rules) -> List<Pattern> {
   var patterns = List<Pattern>(), rng = random.new(seed)
-  add_patterns(edit patterns, count, stars, usual_rules, edit rng)
+  add_patterns(edit patterns, count, stars, rules, edit rng)
   patterns
 }
 
@@ -42,6 +42,14 @@ test "triangles stay different until there are no more" {
   }
 
   expect invented(200, 3, 1) fails OutOfShapes { .. }
+}
+
+test "if a mirror image counts, no triangle is another's" {
+  patterns = invented(6, 3, each(0..10), mirror_rules)
+  for i, pattern in patterns {
+    flipped = shape("Flipped", pattern.stars.map(star => (-star.x, star.y)))
+    expect not patterns[..i].any(other => contains(flipped, other, usual_rules))
+  }
 }
 
 test "a shape whose stars would blur together at every stated size isn't offered" {

@@ -147,7 +147,7 @@ fn make(options: Options, take patterns: List<Pattern>, seed: u64) -> Made uses 
   }
 
   Options { min_size, max_size, tolerance, miss, decoys, field, .. } = options
-  rules = Rules { min_size, max_size, tolerance, miss }
+  rules = Rules { min_size, max_size, tolerance, miss, may_mirror: false }
   count = options.invent else (if patterns.is_empty() { 3 } else { 0 })
   if count == 0 and patterns.is_empty() {
     fail Failure.bad_input("there's nothing to hide: name a file of patterns, or raise --invent")

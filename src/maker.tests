@@ -56,7 +56,14 @@ test "any small order is met or refused" (
   tolerance: Tolerance,
 ) {
   pattern = Pattern("Any", drawing.map(((x, y)) => Point(x, y)), []) else kite()
-  rules = Rules { min_size, max_size: 2 * min_size, tolerance, miss: max(6 * tolerance, 16) }
+  rules = Rules {
+    ..usual_rules,
+    min_size,
+    max_size: 2 * min_size,
+    tolerance,
+    miss: max(6 * tolerance, 16),
+  }
+
   order = Order { patterns: [pattern], decoys: 1, field: 8, rules }
   made = make(order, random.new(seed)) catch _ { return }
   expect made.puzzle.stars.size == 4 + 4 + 8

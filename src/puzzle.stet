@@ -15,6 +15,11 @@ pub type Puzzle {
 }
   claim every hidden in @sky.hidden { is_fair(hidden, @stars, @rules) }
 
+  // No answer or decoy is mirrored unless the sheet says so, and a real constellation's never is.
+  claim every hidden in @sky.hidden {
+    if not @rules.may_mirror or hidden.pattern.atlas is not none { is_as_drawn(hidden) }
+  }
+
   // The stars to draw are those that were planted, with none added or left out.
   claim is_permutation(@stars, @sky.planted())
 
@@ -41,18 +46,23 @@ spec fn as_stated(rules: Rules) -> Matching {
     min_size: rules.min_size,
     max_size: rules.max_size,
     tolerance: rules.tolerance,
-    may_mirror: false,
+    may_mirror: rules.may_mirror,
   }
 }
 
 spec fn twice_as_loose(rules: Rules) -> Matching {
-  Matching { min_size: 0, max_size: 1000, tolerance: 2 * rules.tolerance, may_mirror: false }
+  Matching {
+    min_size: 0,
+    max_size: 1000,
+    tolerance: 2 * rules.tolerance,
+    may_mirror: rules.may_mirror,
+  }
 }
 
 // A bright star's dot has a radius of 5. Whatever the tolerance, a pattern that comes this close to
 // every star looks like a fit.
-spec fn as_it_looks() -> Matching {
-  Matching { min_size: 0, max_size: 1000, tolerance: 5, may_mirror: false }
+spec fn as_it_looks(rules: Rules) -> Matching {
+  Matching { min_size: 0, max_size: 1000, tolerance: 5, may_mirror: rules.may_mirror }
 }
 
 spec fn is_fair(hidden: Hidden, stars: [Point], rules: Rules) -> Bool {
@@ -62,6 +72,11 @@ spec fn is_fair(hidden: Hidden, stars: [Point], rules: Rules) -> Bool {
       is_tempting(decoy, hidden.pattern, stars, rules)
         and misses_visibly(decoy, hidden.pattern, stars, rules)
     }
+}
+
+spec fn is_as_drawn(hidden: Hidden) -> Bool {
+  not hidden.answer.pose.is_mirrored
+    and every decoy in hidden.decoys { not decoy.figure.pose.is_mirrored }
 }
 
 // The decoy is in the sky at a stated size, and all but one of its stars are in place.
@@ -85,7 +100,7 @@ pub spec fn misses_visibly(decoy: Decoy, pattern: Pattern, stars: [Point], rules
       not figure.is_copy_among(decoy.figure.stars, pattern, twice_as_loose(rules))
     }
     and every figure: Figure {
-      not figure.is_copy_among(decoy.figure.stars, pattern, as_it_looks())
+      not figure.is_copy_among(decoy.figure.stars, pattern, as_it_looks(rules))
     }
 }
 
@@ -97,6 +112,7 @@ pub fn Puzzle.new(take sky: Sky, rules: Rules) -> Puzzle? {
   stars = sky.stars().sorted_by(star => (star.x, star.y))
   if not has_room(stars, []) { return none }
   for hidden in sky.hidden {
+    if has_mirror_image(hidden) and not rules.may_flip(hidden.pattern) { return none }
     if not check_hidden(hidden, stars, rules) { return none }
   }
 
@@ -105,6 +121,10 @@ pub fn Puzzle.new(take sky: Sky, rules: Rules) -> Puzzle? {
 
 pub fn Puzzle.uses_atlas(self) -> Bool {
   @sky.hidden.any(hidden => hidden.pattern.atlas is not none)
+}
+
+fn has_mirror_image(hidden: Hidden) -> Bool {
+  hidden.answer.pose.is_mirrored or hidden.decoys.any(decoy => decoy.figure.pose.is_mirrored)
 }
 
 fn check_hidden(hidden: Hidden, stars: [Point], rules: Rules) -> Bool {

@@ -1,17 +1,17 @@
 import ./pose { Pose }
 import ./rules { usual_rules }
-import ./samples { hidden_kite, kite, points, shape, unmoved }
+import ./samples { from_atlas, hidden_kite, kite, mirror_rules, points, shape, unmoved }
 
 const aside = Pose { ..unmoved, shift: Point(-300, 250) }
 
-fn decoy_of(pattern: Pattern, stray: Size, step: Point) -> Decoy {
-  var stars = pattern.stars.map(own => aside.place(own))
+fn decoy_of(pattern: Pattern, stray: Size, step: Point, pose: Pose = aside) -> Decoy {
+  var stars = pattern.stars.map(own => pose.place(own))
   stars[stray] = stars[stray].plus(step)
-  Decoy { figure: Figure { stars, pose: aside }, stray }
+  Decoy { figure: Figure { stars, pose }, stray }
 }
 
-fn passes(hidden: Hidden, field: [Point] = []) -> Bool {
-  Puzzle(Sky { hidden: [hidden], field }, usual_rules) is not none
+fn passes(hidden: Hidden, field: [Point] = [], rules: Rules = usual_rules) -> Bool {
+  Puzzle(Sky { hidden: [hidden], field }, rules) is not none
 }
 
 fn kite_with(decoy: Decoy) -> Hidden { Hidden { ..hidden_kite(), decoys: [decoy] } }
@@ -106,4 +106,39 @@ test "a decoy has to miss by the stated distance with the pattern turned around 
   // Turned around on the same two anchors, the belt has its middle star at 130.
   off = each(27, 30, 31)
   expect passes(Hidden { ..hidden, decoys: [decoy_of(belt, 1, Point(60, off))] }) == (off > 30)
+}
+
+const flipped = Pose { ..aside, is_mirrored: true }
+
+test "a figure may be mirrored only if the sheet says so, and it's not from an atlas" {
+  stars = kite().stars.map(own => flipped.place(own))
+  hidden = each(
+    Hidden { pattern: kite(), answer: Figure { stars, pose: flipped } },
+    kite_with(decoy_of(kite(), 2, Point(0, -40), flipped)),
+  )
+  expect passes(hidden, rules: mirror_rules) and not passes(hidden)
+
+  pattern = from_atlas(kite(), [:bright, :bright, :dim, :dim])
+  expect not passes(Hidden { ..hidden, pattern }, rules: mirror_rules)
+}
+
+test "a mirror image is a second copy if the sheet says so, even of an atlas pattern" {
+  pattern = each(kite(), from_atlas(kite(), [:bright, :bright, :dim, :dim]))
+  hidden = Hidden { ..hidden_kite(), pattern }
+  field = kite().stars.map(own => flipped.place(own))
+  expect passes(hidden, field) and passes(hidden, rules: mirror_rules)
+  expect not passes(hidden, field, mirror_rules)
+}
+
+test "a decoy that's a larger mirror image is refused if a mirror image counts" {
+  // With its peak moved out, the decoy is the roof flipped over, at a size of 250.
+  roof = shape("Roof", [(0, 0), (200, 0), (128, 96)])
+  hidden = Hidden { pattern: roof, answer: Figure { stars: roof.stars, pose: unmoved } }
+  with_decoy = Hidden { ..hidden, decoys: [decoy_of(roof, 2, Point(72, 54))] }
+
+  // That's too large to be a stated size, so it isn't a second copy.
+  may_mirror = each(false, true)
+  rules = Rules { ..usual_rules, max_size: 200, may_mirror }
+  expect passes(hidden, with_decoy.decoys[0].figure.stars, rules)
+  expect passes(with_decoy, [], rules) == not may_mirror
 }

@@ -2,27 +2,26 @@
 // stars, and a pattern that's symmetric but for one star fits in several ways.
 import ./pattern { Pattern }
 import ./point { Point }
-import ./pose { Pose }
+import ./pose { Figure, Pose }
 import ./rules { Rules }
 import ./sky { Decoy }
 
 // Whether some other pose, at a stated size, has all but one star in place and the last within
 // `miss`.
 pub fn has_closer_fit(decoy: Decoy, pattern: Pattern, rules: Rules) -> Bool {
-  stars = decoy.figure.stars
+  fits_one_way(decoy, pattern, rules, is_mirrored: false)
+    or (rules.may_mirror and fits_one_way(decoy, pattern, rules, is_mirrored: true))
+}
+
+fn fits_one_way(decoy: Decoy, pattern: Pattern, rules: Rules, is_mirrored: Bool) -> Bool {
+  Figure { stars, pose: planted } = decoy.figure
   for (first, second) in pattern.pinning_pairs() {
-    as_planted = (decoy.figure.pose.place(first), decoy.figure.pose.place(second))
+    as_planted = (planted.place(first), planted.place(second), planted.is_mirrored)
     for from in stars {
       for to in stars {
-        if (from, to) == as_planted { continue }
-        if nearly_fits(
-          Pose.pinned(first, second, from, to, is_mirrored: false),
-          stars,
-          pattern,
-          rules,
-        ) {
-          return true
-        }
+        if (from, to, is_mirrored) == as_planted { continue }
+        pose = Pose.pinned(first, second, from, to, is_mirrored)
+        if nearly_fits(pose, stars, pattern, rules) { return true }
       }
     }
   }

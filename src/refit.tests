@@ -1,6 +1,5 @@
-import ./pose { Figure }
 import ./rules { usual_rules }
-import ./samples { shape, unmoved }
+import ./samples { mirror_rules, shape, unmoved }
 
 fn decoy_of(pattern: Pattern, stray: Size, moved_to: Point) -> Decoy {
   var stars = pattern.stars
@@ -30,4 +29,14 @@ test "a closer fit that's far outside the stated sizes doesn't count" {
   roof = shape("Roof", [(0, 0), (80, 60), (200, 0)])
   rules = Rules { ..usual_rules, min_size: 190, max_size: 210 }
   expect not has_closer_fit(decoy_of(roof, 2, Point(240, 0)), roof, rules)
+}
+
+test "if a mirror image counts, a decoy has to miss either way over" (is_mirrored: Bool) {
+  // Flipped over on the same anchors, the sword has its guard 60 below the blade.
+  sword = shape("Sword", [(0, 0), (200, 0), (140, 0), (70, 60)])
+  off = each(30, 31)
+  var decoy = decoy_of(sword, 3, Point(70, -60 - off).mirrored_if(is_mirrored))
+  decoy.figure.pose.is_mirrored = is_mirrored
+  expect has_closer_fit(decoy, sword, mirror_rules) == (off == 30)
+  if not is_mirrored { expect not has_closer_fit(decoy, sword, usual_rules) }
 }

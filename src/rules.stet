@@ -1,4 +1,5 @@
 // The numbers that a puzzle promises. All lengths are in the sky's units.
+import ./pattern { Pattern }
 import ./pose { Matching }
 
 // The sky is a disc around the origin.
@@ -19,13 +20,31 @@ pub const max_stars = (sky_width + star_gap).pow(2) / star_gap.pow(2)
 
 pub type Length = Int where 1 <= it <= sky_width
 
-// `miss` is the distance that a decoy's stray star has to exceed.
-pub data Rules { min_size: Length, max_size: Length, tolerance: Length, miss: Length }
+// `miss` is the distance that a decoy's stray star has to exceed. With `may_mirror`, the sheet
+// says that a pattern may be mirrored, so a mirror image is a copy.
+pub data Rules {
+  min_size: Length,
+  max_size: Length,
+  tolerance: Length,
+  miss: Length,
+  may_mirror: Bool,
+}
 
-pub const usual_rules = Rules { min_size: 160, max_size: 320, tolerance: 4, miss: 30 }
+pub const usual_rules = Rules {
+  min_size: 160,
+  max_size: 320,
+  tolerance: 4,
+  miss: 30,
+  may_mirror: false,
+}
 
 pub fn Rules.matching(self) -> Matching {
-  Matching { min_size: @min_size, max_size: @max_size, tolerance: @tolerance, may_mirror: false }
+  Matching {
+    min_size: @min_size,
+    max_size: @max_size,
+    tolerance: @tolerance,
+    may_mirror: @may_mirror,
+  }
 }
 
 // Nudging and resizing a pattern can share a stray star's error among the other stars, and so hide
@@ -35,6 +54,10 @@ pub fn Rules.lenient_matching(self) -> Matching {
     min_size: 0,
     max_size: sky_width,
     tolerance: max(2 * @tolerance, unseen_error),
-    may_mirror: false,
+    may_mirror: @may_mirror,
   }
 }
+
+// A real constellation is always hidden as it looks overhead. Its decoys are too, or they'd stand
+// out.
+pub fn Rules.may_flip(self, pattern: Pattern) -> Bool { @may_mirror and pattern.atlas is none }

@@ -3,6 +3,7 @@ import ./magnitude { Brightness }
 import ./pattern { Atlas, Pattern }
 import ./point { Point }
 import ./pose { Figure, Matching, Pose }
+import ./rules { Rules, usual_rules }
 import ./sky { Hidden }
 
 pub const usual_matching = Matching {
@@ -12,6 +13,7 @@ pub const usual_matching = Matching {
   may_mirror: false,
 }
 
+pub const mirror_rules = Rules { ..usual_rules, may_mirror: true }
 pub const either_way = Matching { ..usual_matching, may_mirror: true }
 pub const unmoved = Pose { turn: Point(1, 0), shift: Point(0, 0), divisor: 1, is_mirrored: false }
 
