@@ -91,9 +91,10 @@ fn Maker.plant_answer(edit self, pattern: Pattern, waiting: [Pattern]) {
       and added.decoys.is_empty()
   }
 
+  is_mirrored = @toss_for_mirror(pattern)
   var clashes = 0
   for placing in 0..max_placings {
-    answer = @random_figure(pattern) else continue
+    answer = @random_figure(pattern, is_mirrored) else continue
     others = @sky.stars()
     if not has_room(answer.stars, others) { continue }
     room = max(elbow_room - placing / 4, 0)
@@ -123,9 +124,10 @@ fn Maker.plant_decoy(edit self, index: Size) {
   }
 
   pattern = @sky.hidden[index].pattern
+  is_mirrored = @toss_for_mirror(pattern)
   var clashes = 0
   for _ in 0..max_placings {
-    decoy = @random_decoy(pattern) else continue
+    decoy = @random_decoy(pattern, is_mirrored) else continue
     var sky = @sky
     sky.hidden[index].decoys.push(decoy)
     repeated = repeated_pattern(sky, [], @rules) else {
@@ -154,21 +156,28 @@ fn repeated_pattern(sky: Sky, waiting: [Pattern], rules: Rules) -> Text? {
   none
 }
 
+// This is tossed once for a figure, and not for each place that's tried, so the chance stays even
+// if one way over is harder to place. A figure that can't be flipped draws nothing, so that old
+// seeds still make their skies.
+fn Maker.toss_for_mirror(edit self, pattern: Pattern) -> Bool {
+  @rules.may_flip(pattern) and @rng.chance(0.5)
+}
+
 // Returns none if rounding took the size out of range.
-fn Maker.random_figure(edit self, pattern: Pattern) -> Figure? {
+fn Maker.random_figure(edit self, pattern: Pattern, is_mirrored: Bool) -> Figure? {
   size = F64(@rules.min_size) + @rng.float() * F64(@rules.max_size - @rules.min_size)
 
   // Any farther out, one of the anchors would be past the edge at every angle.
   farthest = (F64(sky_radius * sky_radius) - size * size / 4.0).sqrt()
   center = Point.random(edit @rng, farthest)
-  pose = Pose(pattern, center, size, @rng.float() * tau)
+  pose = Pose(pattern, center, size, @rng.float() * tau, is_mirrored)
   if not pose.has_allowed_size(pattern, @rules.matching()) { return none }
   Figure { stars: pattern.stars.map(own => pose.place(own)), pose }
 }
 
 // Returns none unless the decoy has room, misses visibly and spoils no earlier decoy.
-fn Maker.random_decoy(edit self, pattern: Pattern) -> Decoy? {
-  var figure = try @random_figure(pattern)
+fn Maker.random_decoy(edit self, pattern: Pattern, is_mirrored: Bool) -> Decoy? {
+  var figure = try @random_figure(pattern, is_mirrored)
   stray = @rng.below(pattern.stars.size)
   distance = F64(@rules.miss) * (1.0 + @rng.float() / 2.0)
   place = figure.stars[stray]

@@ -1,5 +1,5 @@
 import ./rules { usual_rules }
-import ./samples { kite, shape }
+import ./samples { from_atlas, kite, mirror_rules, shape }
 
 fn usual_order() -> Order {
   wedge = shape("Wedge", [(0, 0), (10, 0), (4, 5)])
@@ -45,6 +45,53 @@ test "answers and decoys come at all angles and sizes, and any star may be the s
   }
 }
 
+fn hook() -> Pattern { shape("Hook", [(0, 0), (0, 6), (2, 8), (5, 7), (3, 4)]) }
+
+// Whether the path through three of the stars bends the other way from the pattern's.
+fn bends_back(figure: Figure, pattern: Pattern, parts: [Int]) -> Bool {
+  bends = [figure.stars, pattern.stars].map(stars => {
+    start = stars[parts[0]]
+    stars[parts[1]].minus(start).times(stars[parts[2]].minus(start).mirrored()).y.sign()
+  })
+
+  bends[0] != bends[1]
+}
+
+// Says whether the answer, and then each decoy, is a mirror image, going by its stars alone.
+fn flips(hidden: Hidden) -> List<Bool> {
+  [bends_back(hidden.answer, hidden.pattern, [0, 1, 2])] + hidden.decoys.map(decoy => {
+    bends_back(decoy.figure, hidden.pattern, [0, 1, 2, 3].filter(part => part != decoy.stray))
+  })
+}
+
+test "each answer and each decoy has its own even chance of being mirrored" {
+  order = Order { patterns: [hook()], decoys: 2, field: 0, rules: mirror_rules }
+  skies = List.filled_by(200, i => flips(make(order, random.new(i + 1)).puzzle.sky.hidden[0]))
+
+  // The margins are three standard deviations.
+  for figure in 0..3 {
+    expect (skies.count(sky => sky[figure]) - 100).abs() <= 21
+    expect (skies.count(sky => sky[figure] == sky[(figure + 1) % 3]) - 100).abs() <= 21
+  }
+}
+
+test "a real constellation is never mirrored, though a drawing beside it may be" {
+  real = from_atlas(hook(), [:bright, :bright, :dim, :dim, :dim])
+  order = Order { patterns: [kite(), real], decoys: 2, field: 0, rules: mirror_rules }
+  skies = List.filled_by(20, seed => make(order, random.new(seed)).puzzle.sky.hidden.map(flips))
+  expect skies.any(sky => sky[0].has(true)) and not skies.any(sky => sky[1].has(true))
+}
+
+test "a pattern and its mirror image can share a sky only if they count as different" {
+  flipped = shape("Flipped", hook().stars.map(star => (-star.x, star.y)))
+  order = Order { ..usual_order(), patterns: [hook(), flipped] }
+  expect make(order, random.new(1)).puzzle.sky.hidden.size == 2
+  expect make(Order { ..order, rules: mirror_rules }, random.new(1)) fails Obstacle.clash(
+    "Hook",
+    "Flipped",
+  )
+}
+
 type SmallestSize = Int where 100 <= it <= 500
 type Tolerance = Int where 1 <= it <= 8
 
@@ -56,14 +103,8 @@ test "any small order is met or refused" (
   tolerance: Tolerance,
 ) {
   pattern = Pattern("Any", drawing.map(((x, y)) => Point(x, y)), []) else kite()
-  rules = Rules {
-    ..usual_rules,
-    min_size,
-    max_size: 2 * min_size,
-    tolerance,
-    miss: max(6 * tolerance, 16),
-  }
-
+  miss = max(6 * tolerance, 16)
+  rules = Rules { min_size, max_size: 2 * min_size, tolerance, miss, may_mirror: each(false, true) }
   order = Order { patterns: [pattern], decoys: 1, field: 8, rules }
   made = make(order, random.new(seed)) catch _ { return }
   expect made.puzzle.stars.size == 4 + 4 + 8
@@ -83,8 +124,8 @@ test "stars that are removed from a busy field are replaced" {
 test "symmetric and straight patterns can be hidden" {
   pattern =
     each(shape("Square", [(0, 0), (1, 0), (1, 1), (0, 1)]), shape("Belt", [(0, 0), (1, 0), (2, 0)]))
-  expect make(Order { ..usual_order(), patterns: [pattern] }, random.new(1)).puzzle.sky.field.size
-    == 20
+  order = Order { ..usual_order(), patterns: [pattern], rules: each(usual_rules, mirror_rules) }
+  expect make(order, random.new(1)).puzzle.sky.field.size == 20
 }
 
 test "the sizes may be a narrow range, or nearly fill the sky" {
