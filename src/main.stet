@@ -30,6 +30,7 @@ data Options {
   max_size: Length = usual_rules.max_size,  // the largest that a pattern may be
   tolerance: Length = usual_rules.tolerance,  // how far a star may be from its place
   miss: Length = usual_rules.miss,  // a decoy's stray star is off by more than this
+  mirror: Bool,  // a pattern may also be flipped over, unless it's from an atlas
   theme: Theme = :night,  // paper is black on white, for printing
 }
   where min_size < max_size, "--min-size has to be less than --max-size",
@@ -132,12 +133,13 @@ spec fn follows(puzzle: Puzzle, options: Options) -> Bool {
     and puzzle.rules.max_size == options.max_size
     and puzzle.rules.tolerance == options.tolerance
     and puzzle.rules.miss == options.miss
+    and puzzle.rules.may_mirror == options.mirror
     and puzzle.sky.field.size == options.field
     and every hidden in puzzle.sky.hidden { hidden.decoys.size == options.decoys }
 }
 
 fn make(options: Options, take patterns: List<Pattern>, seed: u64) -> Made uses nothing {
-  // The puzzle is made and checked by the numbers on the command line.
+  // The puzzle is made and checked by the options on the command line.
   claim if succeeds { follows(result.puzzle, options) }
 
   // The supplied patterns come first, unchanged and in their order.
@@ -147,7 +149,7 @@ fn make(options: Options, take patterns: List<Pattern>, seed: u64) -> Made uses 
   }
 
   Options { min_size, max_size, tolerance, miss, decoys, field, .. } = options
-  rules = Rules { min_size, max_size, tolerance, miss, may_mirror: false }
+  rules = Rules { min_size, max_size, tolerance, miss, may_mirror: options.mirror }
   count = options.invent else (if patterns.is_empty() { 3 } else { 0 })
   if count == 0 and patterns.is_empty() {
     fail Failure.bad_input("there's nothing to hide: name a file of patterns, or raise --invent")

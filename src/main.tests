@@ -80,10 +80,11 @@ test "invents patterns, alone or beside supplied ones" with scenarios {
 }
 
 test "the printed seed makes the same puzzle again" with scenarios {
+  mirror = each("", "--mirror")
   with_tool(() => {
-    first = run_command("-o first")
+    first = run_command("-o first {mirror}")
     seed = first.stdout.cut(':').0.trim_prefix("Seed ")
-    expect run_command("-o again --seed {seed}").exit_code == 0
+    expect run_command("-o again --seed {seed} {mirror}").exit_code == 0
     expect saved("again/sky.svg") == saved("first/sky.svg")
     expect saved("again/key.svg") == saved("first/key.svg")
   })
@@ -200,6 +201,54 @@ test "other orders make the skies that they always have, and print the same" wit
     digest = codec.hex(sha256.sha256(stars_in(saved("out/sky.svg")).join("\n")))
     expect digest.starts_with(order.digest)
   })
+}
+
+const mirrored: List<Printed> = [
+  Printed {
+    arguments: "--seed 1 --mirror --field 0",
+    hid: "Seed 1: hid 3 patterns and 6 decoys among 45 stars.",
+    digest: "16efae21a34da639",
+  },
+  Printed {
+    arguments: "--seed 2 --field 0 --theme paper --mirror hook.txt",
+    hid: "Seed 2: hid 1 pattern and 2 decoys among 15 stars.",
+    digest: "303b1bd9f42f33bf",
+  },
+  Printed {
+    arguments: "--mirror --seed 3 --pick Hook --invent 1 --stars 6 --decoys 0 --field 0 two.txt",
+    hid: "Seed 3: hid 2 patterns and 0 decoys among 11 stars.",
+    digest: "cdd409c48c30bf5a",
+  },
+]
+
+fn cards_in(svg: Str) -> List<Text> {
+  copy svg.split_text(`class="card"`).map(card => "{card.cut_text("</svg>").0}")[1..]
+}
+
+test "a mirrored sheet has its own note, the usual cards and a sky that its seed repeats"
+    with scenarios {
+  order = each(mirrored)
+  with_tool(() => {
+    scenarios.write_file("hook.txt", hook)
+    scenarios.write_file("two.txt", "Flag: 0,0 0,7 5,6 1,4\n{hook}")
+    stdout = """
+      {order.hid}
+      Removed {order.removed} to break up accidental copies.
+      Saved sky.svg and key.svg in out\n
+      """
+    expect run_command("-o out {order.arguments}") == CommandResult { stdout }
+    expect run_command("-o plain {order.arguments.replace("--mirror ", "")}").exit_code == 0
+
+    (sky, plain) = (saved("out/sky.svg"), saved("plain/sky.svg"))
+    expect sky.contains(">and resized, and it may be mirrored.<") and not sky.contains("never")
+    expect plain.contains(">and resized, but it is never mirrored.<")
+    expect cards_in(sky) == cards_in(plain) and cards_in(saved("out/key.svg")) == cards_in(plain)
+    expect codec.hex(sha256.sha256(stars_in(sky).join("\n"))).starts_with(order.digest)
+  })
+}
+
+test "the help mentions --mirror" with scenarios {
+  with_tool(() => { expect run_command("--help").stdout.contains("--mirror") })
 }
 
 const atlas_file: [u8] = embed "../patterns/atlas.txt"
@@ -322,6 +371,7 @@ test "a refusal gives its reason, and saves nothing" with scenarios {
     ("wide.txt", 2, "line 1: the stars span more than 90.0 degrees"),
     ("joined.txt", 2, "line 2: each pattern needs a line of its own"),
     ("--invent 0", 2, "there's nothing to hide"),
+    ("--mirror=yes", 2, "--mirror"),
     ("--stars 2", 2, "--stars"),
     ("--tolerance 0", 2, "--tolerance"),
     ("--max-size 1001", 2, "--max-size"),
@@ -331,6 +381,7 @@ test "a refusal gives its reason, and saves nothing" with scenarios {
     ("--stars 1000000", 1, "the sky can't hold that many stars"),
     ("--invent 99999999999", 1, "the sky can't hold that many stars"),
     ("--stars 3 --invent 500", 1, "of 500 shapes that differ and fit the sizes"),
+    ("--mirror --invent 100000", 1, "lower --invent"),
     ("kite.txt --min-size 10 --max-size 20", 1, "found no place for Kite"),
     ("kite.txt --miss 400", 1, "found no place for a decoy that clearly misses Kite"),
     ("twice.txt", 1, "every place tried for Kite made an extra copy of Another Kite"),

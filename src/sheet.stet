@@ -76,7 +76,8 @@ fn notes(puzzle: Puzzle, view: View) -> List<Text> {
   match view {
     :sky => {
       lines.push("Each pattern is in the sky exactly once. It may be turned")
-      lines.push("and resized, but it is never mirrored.")
+      mirroring = if rules.may_mirror { "and it may be" } else { "but it is never" }
+      lines.push("and resized, {mirroring} mirrored.")
       sizes = "from {rules.min_size} to {rules.max_size}"
       if puzzle.uses_atlas() {
         lines.push("Start with its bright stars, which are bright in the sky too.")
