@@ -2,6 +2,7 @@
 
 ## Open questions
 - **Should `--mirror` flip real constellations too?** It was asked for every answer and decoy, but rule 10 says that a real constellation is never mirrored, and the request didn't lift that. So an atlas pattern's answer and decoys stay as they are overhead, and only `x,y` and invented patterns are flipped. The note still says "it may be mirrored", even if every pattern on the sheet is from an atlas.
+- **May a few old seeds change, so that their decoys miss by enough?** Without `--mirror`, a rare decoy misses by less than `--miss` if its pattern is laid on another way, at the very end of the stated sizes. One misses by only 36 with `--seed 276 --stars 3 --invent 2 --miss 60 --field 0`. Those orders have to stay the same, so it's mended only for `--mirror`.
 - **Should other joined lines be refused if the first has only slashes between its stars?** `A: 0,0/1,0/0,2 B: 0,0 1,0 0,3` has always worked, as one drawing with a long name, and so it still does. Such a line is refused only if it has atlas stars and then an `x,y` drawing.
 
 ## Rules that must always hold

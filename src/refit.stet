@@ -17,11 +17,12 @@ fn fits_one_way(decoy: Decoy, pattern: Pattern, rules: Rules, is_mirrored: Bool)
   Figure { stars, pose: planted } = decoy.figure
   for (first, second) in pattern.pinning_pairs() {
     as_planted = (planted.place(first), planted.place(second), planted.is_mirrored)
+    slack = size_slack(pattern, first, second, rules)
     for from in stars {
       for to in stars {
         if (from, to, is_mirrored) == as_planted { continue }
         pose = Pose.pinned(first, second, from, to, is_mirrored)
-        if nearly_fits(pose, stars, pattern, rules) { return true }
+        if nearly_fits(pose, stars, pattern, slack, rules) { return true }
       }
     }
   }
@@ -29,10 +30,20 @@ fn fits_one_way(decoy: Decoy, pattern: Pattern, rules: Rules, is_mirrored: Bool)
   false
 }
 
-// As in the search, pinning may put the size off by two tolerances, and a star by three.
-fn nearly_fits(pose: Pose, stars: [Point], pattern: Pattern, rules: Rules) -> Bool {
+// How far off the size may be once these two stars are pinned. Their own distance may be off by two
+// tolerances, and that's magnified if they're closer together than the anchors.
+fn size_slack(pattern: Pattern, first: Point, second: Point, rules: Rules) -> Int {
+  // This is too little for a close pair, but any more would change the skies of old seeds.
+  if not rules.may_mirror { return 2 * rules.tolerance }
+
+  stretch = (F64(pattern.squared_size()) / F64(second.squared_distance(first))).sqrt()
+  slack = (F64(2 * rules.tolerance) * stretch).ceil().to_int() else panic("the stars differ")
+  slack + 2  // The anchors' places are rounded.
+}
+
+// As in the search, pinning may put a star off by three tolerances.
+fn nearly_fits(pose: Pose, stars: [Point], pattern: Pattern, slack: Int, rules: Rules) -> Bool {
   span = pose.place(pattern.stars[pattern.tail]).minus(pose.place(pattern.stars[pattern.head]))
-  slack = 2 * rules.tolerance
   if not span.has_length_in(max(rules.min_size - slack, 0), rules.max_size + slack) { return false }
 
   var spare = copy stars, empty = List<Point>()

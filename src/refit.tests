@@ -1,5 +1,5 @@
 import ./rules { usual_rules }
-import ./samples { mirror_rules, shape, unmoved }
+import ./samples { mirror_rules, points, shape, unmoved }
 
 fn decoy_of(pattern: Pattern, stray: Size, moved_to: Point) -> Decoy {
   var stars = pattern.stars
@@ -39,4 +39,15 @@ test "if a mirror image counts, a decoy has to miss either way over" (is_mirrore
   decoy.figure.pose.is_mirrored = is_mirrored
   expect has_closer_fit(decoy, sword, mirror_rules) == (off == 30)
   if not is_mirrored { expect not has_closer_fit(decoy, sword, usual_rules) }
+}
+
+test "on a mirrored sheet, a fit to a short side counts if nudging would give it a stated size" {
+  // Pinned to the first two stars, the sail's size is 323. Within the tolerance it can be 320, and
+  // its last star is then only 55 off.
+  sail = shape("Sail", [(4332, 3207), (2092, 3690), (668, 660)])
+  stars = points([(375, 906), (378, 740), (654, 728)])
+  decoy = Decoy { figure: Figure { stars, pose: unmoved }, stray: 0 }
+  max_size = each(310, 320)
+  rules = Rules { ..mirror_rules, max_size, tolerance: 1, miss: 60 }
+  expect has_closer_fit(decoy, sail, rules) == (max_size == 320)
 }
