@@ -214,3 +214,20 @@ for seed in range(40):
         rows.insert(rng.randint(0, len(rows)), "Kite: 0,0 2,3 0,4 -1,3 0,0 1,-2")
     options = f"--invent {rng.randint(0, 1)} --theme {rng.choice(['night', 'paper'])}"
     check(rows, f"--seed {seed} --decoys {rng.randint(0, 3)} --tolerance 2 {options}")
+
+
+def is_flipped(card, figure):
+    """Whether a figure's lines turn more like the card's mirror image than like the card."""
+    own, seen = ([end - start for start, end in lines_in(each)] for each in (card, figure))
+    as_drawn = sum(a.conjugate() * b for a, b in zip(own, seen, strict=True))
+    return abs(sum(a * b for a, b in zip(own, seen))) > abs(as_drawn)
+
+
+# With --mirror, a drawing may be flipped, but the real constellations beside it never are.
+flipped = set()
+for seed in range(20):
+    rows = [shipped[0], shipped[7], "Hook: 0,0 0,6 2,8 5,7 3,4"]
+    _, _, key = run(rows, f"--seed {seed} --mirror --decoys 1")
+    for card, *figures in zip(*(marks(key, kind) for kind in ("card", "answer", "decoy")), strict=True):
+        flipped.update(labels_in(card)[1] for figure in figures if is_flipped(card, figure))
+assert flipped == {"Hook"}, flipped

@@ -8,6 +8,9 @@ test "$(sed -n '/id="stars"/,/<\/g>/p' dense/sky.svg | grep -c 'class="star"')" 
 "$PROGRAM" -o many --seed 1 --invent 40 --stars 7 --tolerance 1 --decoys 0
 test "$(grep -c 'class="answer"' many/key.svg)" = 40
 
+"$PROGRAM" -o flipped --seed 1 --stars 8 --tolerance 1 --field 1000 --mirror
+test "$(sed -n '/id="stars"/,/<\/g>/p' flipped/sky.svg | grep -c 'class="star"')" = 1072
+
 atlas="$(dirname "$0")/../patterns/atlas.txt"
 "$PROGRAM" -o real --seed 1 --pick Leo --pick Orion --tolerance 1 --decoys 10 --field 1000 "$atlas"
 test "$(sed -n '/id="stars"/,/<\/g>/p' real/sky.svg | grep -c 'class="star".* r="[2-5]"')" = 1176

@@ -13,6 +13,7 @@ import random
 import subprocess
 import xml.etree.ElementTree as ElementTree
 from itertools import combinations
+from pathlib import Path
 
 from picture import (
     center, color_distance, labels_in, lines_in, marks, read_picture, rings_in, size_of, stars_in
@@ -115,6 +116,11 @@ def scales_and_tolerance(pattern, order):
     return order.min_size / size_of(pattern), order.max_size / size_of(pattern), order.tolerance
 
 
+def ways_over(pattern, order):
+    """Returns the pattern, and then its mirror image if that counts too."""
+    return [pattern, [star.conjugate() for star in pattern]] if order.mirror else [pattern]
+
+
 def is_drawn_like(card, figure, lines, bright):
     """Whether stars in the card's order have the card's lines, and its bright stars."""
     seen = dict(zip(stars_in(card), figure))
@@ -129,11 +135,13 @@ def check_answer(card, answer, chart, order):
     assert len(anchors) == 2 and math.isclose(size_of(anchors), size_of(pattern)), "wrong anchors"
 
     limits = scales_and_tolerance(pattern, order)
-    found = list(copies(pattern, stars_in(chart), *limits))
+    found = [
+        (way, copy) for way in ways_over(pattern, order) for copy in copies(way, stars_in(chart), *limits)
+    ]
     ringed = frozenset(center(ring) for ring in answer.findall("{*}circle"))
-    assert {frozenset(copy) for copy in found} == {ringed}, found
-    assert any(fits(pattern, copy, *limits) for copy in found), "the card misses its answer"
-    assert any(is_drawn_like(card, copy, lines_in(answer), bright_stars_in(chart)) for copy in found)
+    assert {frozenset(copy) for _, copy in found} == {ringed}, found
+    assert any(fits(way, copy, *limits) for way, copy in found), "the card misses its answer"
+    assert any(is_drawn_like(card, copy, lines_in(answer), bright_stars_in(chart)) for _, copy in found)
     return ringed
 
 
@@ -173,15 +181,17 @@ def check_decoy(card, decoy, miss, chart, order):
     limits = scales_and_tolerance(pattern, order)
     figures = [
         [stray if star == place else star for star in mended]
-        for mended in copies(pattern, stars - {stray} | {place}, *limits)
-        if fits(pattern, mended, *limits)
+        for way in ways_over(pattern, order)
+        for mended in copies(way, stars - {stray} | {place}, *limits)
+        if fits(way, mended, *limits)
     ]
     assert figures, "it's no near miss"
     assert any(is_drawn_like(card, figure, lines, bright_stars_in(chart)) for figure in figures)
 
-    check_every_miss(pattern, stars, order)
     loose = 0, 1000 / size_of(pattern), max(2 * order.tolerance, 5)
-    assert not any(fits(pattern, copy, *loose) for copy in copies(pattern, stars, *loose))
+    for way in ways_over(pattern, order):
+        check_every_miss(way, stars, order)
+        assert not any(fits(way, copy, *loose) for copy in copies(way, stars, *loose))
     return stars
 
 
@@ -273,10 +283,12 @@ def read_order(arguments):
     for name, default in usual.items():
         parser.add_argument(f"--{name}", type=int, default=default)
     parser.add_argument("--theme", default="night")
+    parser.add_argument("--mirror", action="store_true")
     return parser.parse_known_args(arguments.split())[0]
 
 
 def check(arguments, patterns, decoys):
+    """Returns the key."""
     print("checking", arguments, flush=True)
     subprocess.run([os.environ["PROGRAM"], "-o", "out", *arguments.split()], check=True)
     sheet, key = read_picture("out/sky.svg"), read_picture("out/key.svg")
@@ -294,6 +306,7 @@ def check(arguments, patterns, decoys):
     text = " ".join(labels_in(sheet))
     for stated in (
         f"Sky no. {order.seed} · {len(sky)} stars",
+        "and it may be mirrored." if order.mirror else "but it is never mirrored.",
         f"from {order.min_size} to {order.max_size}.",
         f"within {order.tolerance} of",
         f"Beware of {patterns * decoys} decoy",
@@ -315,6 +328,7 @@ def check(arguments, patterns, decoys):
         for decoy, miss in own_misses:
             planted += check_decoy(card, decoy, miss, chart, order)
     assert len(planted) == len(set(planted)) == len(sky) - order.field
+    return key
 
 
 with open("regular.txt", "w") as file:
@@ -375,3 +389,38 @@ for seed in range(30):
             file.write(f"Shape {index}: {with_random_strokes(shape.split(), rng)}\n")
     theme = rng.choice(["night", "paper"])
     check(f"--seed {seed} strokes.txt --decoys {decoys} --field 5 --theme {theme}", patterns, decoys)
+
+
+# A mirror image counts here, whether it's an answer, an accident or another way to fit a decoy.
+northern = Path(__file__).parent.parent / "patterns/northern.txt"
+Path("northern.txt").write_bytes(northern.read_bytes())
+for seed in range(6):
+    check(f"--mirror --seed {seed}", patterns=3, decoys=2)
+    check(f"--mirror --seed {seed} northern.txt", patterns=3, decoys=2)
+    check(f"--mirror --seed {seed} regular.txt", patterns=2, decoys=2)
+    check(f"--mirror --seed {seed} --stars 4 --invent 1 --field 100", patterns=1, decoys=2)
+    for tolerance, miss in [(1, 16), (1, 100), (4, 30), (4, 60)]:
+        limits = f"--mirror --seed {seed} --tolerance {tolerance} --miss {miss} --field 0"
+        check(f"{limits} --stars 3 --invent 2", patterns=2, decoys=2)
+        check(f"{limits} lopsided.txt", patterns=2, decoys=2)
+
+
+def is_flipped(card, figure):
+    """Whether the ends of a figure's lines are more like the card's mirror image than the card."""
+    own, seen = ([end for line in lines_in(each) for end in line] for each in (card, figure))
+    return best_fit([star.conjugate() for star in own], seen) < best_fit(own, seen)
+
+
+# The Hook's answer and each of its decoys are mirrored about half the time, and its card never is.
+Path("hook.txt").write_text("Hook: 0,0 0,6 2,8 5,7 3,4\n")
+hook = "--field 0 --theme paper hook.txt"
+[plain] = marks(check(f"--seed 1 {hook}", patterns=1, decoys=2), "card")
+flips = []
+for seed in range(1, 201):
+    key = check(f"--mirror --seed {seed} {hook}", patterns=1, decoys=2)
+    assert source(*marks(key, "card")) == source(plain)
+    flips.append([is_flipped(plain, figure) for figure in marks(key, "answer") + marks(key, "decoy")])
+
+# The margin is three standard deviations.
+counts = list(map(sum, zip(*flips)))
+assert len(counts) == 3 and all(abs(count - 100) <= 21 for count in counts), counts
