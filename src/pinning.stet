@@ -10,6 +10,7 @@ import ./pose { Pose, error, lands_within }
 proof fn step_is_turned(pose: Pose, own_from: Point, own_to: Point, from: Point, to: Point) {
   claim between(from, to).scaled(pose.divisor)
     == between(own_from, own_to)
+      .mirrored_if(pose.is_mirrored)
       .times(vector(pose.turn))
       .plus(error(pose, own_from, from).minus(error(pose, own_to, to)))
 }
@@ -27,7 +28,7 @@ pub proof fn size_is_close(
   require lands_within(pose, own_head, head, tolerance),
     lands_within(pose, own_tail, tail, tolerance)
 
-  spec span = between(own_head, own_tail).times(vector(pose.turn))
+  spec span = between(own_head, own_tail).mirrored_if(pose.is_mirrored).times(vector(pose.turn))
   claim if span.is_at_most(size * pose.divisor) {
     between(head, tail).is_at_most(size + 2 * tolerance)
   }
@@ -56,15 +57,20 @@ pub proof fn size_is_close(
   }
 }
 
-// Two anchors and one more star, either in a pattern or in the sky.
-pub spec data Triangle { head: Point, tail: Point, star: Point }
+// Two anchors and one more star, either in a pattern or in the sky. A pattern's may be flipped
+// over.
+pub spec data Triangle { head: Point, tail: Point, star: Point, is_mirrored: Bool = false }
 
-pub spec fn Triangle.span(self) -> Vector { between(@head, @tail) }
+spec fn Triangle.side(self, from: Point, to: Point) -> Vector {
+  between(from, to).mirrored_if(@is_mirrored)
+}
+
+pub spec fn Triangle.span(self) -> Vector { @side(@head, @tail) }
 
 // The step from the head to the star if the anchors are pinned to the ends of `span`, times the
 // triangle's squared size.
 pub spec fn Triangle.pinned_offset(self, span: Vector) -> Vector {
-  between(@head, @star).times(span).times(@span().mirrored())
+  @side(@head, @star).times(span).times(@span().mirrored())
 }
 
 // Pinning the anchors to `head` and `tail` puts the star within one unit of `spot`.
@@ -74,10 +80,16 @@ pub spec fn Triangle.is_pinned_near(self, head: Point, tail: Point, spot: Point)
     and @pinned_offset(between(head, tail)).minus(between(head, spot).scaled(size)).is_at_most(size)
 }
 
+// The pattern's triangle is flipped as the pose flips it, and the sky's is as it's seen.
+spec fn are_same_way_over(pose: Pose, own: Triangle, seen: Triangle) -> Bool {
+  own.is_mirrored == pose.is_mirrored and not seen.is_mirrored
+}
+
 // The anchors are the longest side, and the pose takes each corner close to the one that's seen.
 pub spec fn is_copy_of(pose: Pose, own: Triangle, seen: Triangle, tolerance: Int) -> Bool {
-  between(own.tail, own.star).squared_length() <= own.span().squared_length()
-    and between(own.star, own.head).squared_length() <= own.span().squared_length()
+  own.side(own.tail, own.star).squared_length() <= own.span().squared_length()
+    and own.side(own.star, own.head).squared_length() <= own.span().squared_length()
+    and are_same_way_over(pose, own, seen)
     and lands_within(pose, own.head, seen.head, tolerance)
     and lands_within(pose, own.tail, seen.tail, tolerance)
     and lands_within(pose, own.star, seen.star, tolerance)
@@ -85,7 +97,7 @@ pub spec fn is_copy_of(pose: Pose, own: Triangle, seen: Triangle, tolerance: Int
 
 // From the star that's seen to where pinning puts it, times the pattern's squared size.
 spec fn pinning_error(own: Triangle, seen: Triangle) -> Vector {
-  mismatch(own.span(), between(own.head, own.star), seen.span(), between(seen.head, seen.star))
+  mismatch(own.span(), own.side(own.head, own.star), seen.span(), between(seen.head, seen.star))
 }
 
 spec fn mismatch(span: Vector, offset: Vector, seen_span: Vector, seen_offset: Vector) -> Vector {
@@ -125,13 +137,14 @@ proof fn turn_cancels(
 }
 
 proof fn pinning_error_is_three_shares(pose: Pose, own: Triangle, seen: Triangle) {
+  require are_same_way_over(pose, own, seen)
   claim pinning_error(own, seen).scaled(pose.divisor)
     == share(error(pose, own.star, seen.star), own.span(), own.span())
-      .plus(share(error(pose, own.head, seen.head), between(own.tail, own.star), own.span()))
-      .plus(share(error(pose, own.tail, seen.tail), between(own.star, own.head), own.span()))
+      .plus(share(error(pose, own.head, seen.head), own.side(own.tail, own.star), own.span()))
+      .plus(share(error(pose, own.tail, seen.tail), own.side(own.star, own.head), own.span()))
 
   span = own.span()
-  offset = between(own.head, own.star)
+  offset = own.side(own.head, own.star)
   seen_offset = between(seen.head, seen.star)
   step_is_turned(pose, own.head, own.tail, seen.head, seen.tail)
   step_is_turned(pose, own.head, own.star, seen.head, seen.star)
@@ -172,14 +185,14 @@ proof fn pinning_error_is_small(pose: Pose, own: Triangle, seen: Triangle, toler
   share_is_at_most(star_error, most, own.span(), own.span())
 
   // So is the head's.
-  share_is_at_most(head_error, most, between(own.tail, own.star), own.span())
+  share_is_at_most(head_error, most, own.side(own.tail, own.star), own.span())
 
   // So is the tail's, which makes three.
-  share_is_at_most(tail_error, most, between(own.star, own.head), own.span())
+  share_is_at_most(tail_error, most, own.side(own.star, own.head), own.span())
 
   of_star = share(star_error, own.span(), own.span())
-  of_head = share(head_error, between(own.tail, own.star), own.span())
-  of_tail = share(tail_error, between(own.star, own.head), own.span())
+  of_head = share(head_error, own.side(own.tail, own.star), own.span())
+  of_tail = share(tail_error, own.side(own.star, own.head), own.span())
   sum_is_at_most(of_star, most * size, of_head, most * size)
   sum_is_at_most(of_star.plus(of_head), most * size + most * size, of_tail, most * size)
   pinning_error_is_three_shares(pose, own, seen)

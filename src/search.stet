@@ -151,14 +151,25 @@ fn Search.candidates(self, head: Point, tail: Point, part: Size) -> List<Point> 
     if @seeks_at(figure, head, tail) { between(spot, figure.stars[part]).is_at_most(reach) }
   } by {
     seen = Triangle { head, tail, star: figure.stars[part] }
-    star_is_close(figure.pose, with_own_anchors(@pattern, own), seen, @matching.tolerance, spot)
+    star_is_close(
+      figure.pose,
+      with_own_anchors(@pattern, own, @is_mirrored),
+      seen,
+      @matching.tolerance,
+      spot,
+    )
   }
 
   @stars_near(spot, reach)
 }
 
-spec fn with_own_anchors(pattern: Pattern, star: Point) -> Triangle {
-  Triangle { head: pattern.stars[pattern.head], tail: pattern.stars[pattern.tail], star }
+spec fn with_own_anchors(pattern: Pattern, star: Point, is_mirrored: Bool) -> Triangle {
+  Triangle {
+    head: pattern.stars[pattern.head],
+    tail: pattern.stars[pattern.tail],
+    star,
+    is_mirrored,
+  }
 }
 
 // Returns where one of the pattern's own stars goes if its anchors are pinned to `head` and `tail`.
@@ -169,7 +180,7 @@ fn expected_spot(
   tail: Point,
   is_mirrored: Bool,
 ) -> Point {
-  claim with_own_anchors(pattern, own).is_pinned_near(head, tail, result)
+  claim with_own_anchors(pattern, own, is_mirrored).is_pinned_near(head, tail, result)
 
   offset = own.minus(pattern.stars[pattern.head]).mirrored_if(is_mirrored).times(tail.minus(head))
   span = pattern.span().mirrored_if(is_mirrored)
