@@ -52,7 +52,6 @@ pub proof fn size_is_close(
   shortest = size - 2 * tolerance
   if not between(head, tail).is_at_least(shortest) {
     prove span == seen.plus(tail_error.minus(head_error))
-    scaling_keeps_bounds(between(head, tail), shortest, pose.divisor)
     sum_is_at_most(seen, shortest * pose.divisor, tail_error.minus(head_error), 2 * most)
   }
 }

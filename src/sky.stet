@@ -47,9 +47,6 @@ pub proof fn has_one_role(sky: Sky, owner: Hidden, figure: Figure, star: Point) 
 
   is_in_one_piece(sky.hidden, hidden => hidden.planted(), star)
   is_in_one_piece(owner.decoys, decoy => decoy.figure.stars, star)
-  prove every hidden in sky.hidden {
-    if hidden.planted().has(star) { hidden == owner }
-  }
 
   prove every hidden in sky.hidden {
     every decoy in hidden.decoys {
