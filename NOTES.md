@@ -1,7 +1,7 @@
 # Notes
 
 ## Open questions
-- **Should `--mirror` flip real constellations too?** It was asked for every answer and decoy, but rule 10 says that a real constellation is never mirrored, and the request didn't lift that. So an atlas pattern's answer and decoys stay as they are overhead, and only `x,y` and invented patterns are flipped. The note still says "it may be mirrored", even if every pattern on the sheet is from an atlas.
+- **Should `--mirror` flip real constellations too?** It was asked for every answer and decoy, but rule 10 says that a real constellation is never mirrored, and the request didn't lift that. So an atlas pattern's answer and decoys stay as they are overhead, and only `x,y` and invented patterns are flipped. Those include the sketches in patterns/northern.txt, since nothing says that an `x,y` drawing is real. The note still says "it may be mirrored", even if every pattern on the sheet is from an atlas.
 - **May a few old seeds change, so that their decoys miss by enough?** Without `--mirror`, a rare decoy misses by less than `--miss` if its pattern is laid on another way, at the very end of the stated sizes. One misses by only 36 with `--seed 276 --stars 3 --invent 2 --miss 60 --field 0`. Those orders have to stay the same, so it's mended only for `--mirror`.
 - **Should other joined lines be refused if the first has only slashes between its stars?** `A: 0,0/1,0/0,2 B: 0,0 1,0 0,3` has always worked, as one drawing with a long name, and so it still does. Such a line is refused only if it has atlas stars and then an `x,y` drawing.
 
@@ -44,7 +44,7 @@
 - A star needs its magnitude where it's first named.
 - Two right ascensions at a pole are two stars in one place, and are refused as too close. So is a pattern that's only millionths of an arcsecond across, whose shape would be lost to rounding.
 - A span that's halfway between two tenths is rounded up, so 90.05 is refused.
-- An atlas pattern is flattened stereographically about the mean direction of its distinct stars, and is then hidden as that `x,y` drawing would be. Magnitudes never move a star.
+- An atlas pattern is flattened stereographically about the mean direction of its distinct stars, and is then hidden as that `x,y` drawing would be, except that `--mirror` doesn't flip it. Magnitudes never move a star.
 - If an atlas pattern is hidden, every dot on the sheet has a radius of 2, 3 or 4, in place of 2.6, 3.1 or 3.6. The sky's notes then don't say that the bright stars are the farthest apart. Atlas lines that aren't picked change nothing.
 - Such a sheet has its legend under the notes, which are set closer to make room, since a decoy's empty place may be in any corner of the chart. A card's span is under its name, and takes no room from its stars.
 - `--pick` goes by the exact name, and makes the puzzle that a file of just those lines would. Every line still has to be valid.
@@ -54,4 +54,4 @@
 - A mirror image of any pattern is a copy, even of one from an atlas, since the sheet says that it may be. So one that turns up by chance is broken up, and a decoy has to miss its pattern's mirror image too.
 - Two supplied patterns that are mirror images of each other are refused, as two that are alike are. A pattern that's its own mirror image appears once.
 - The cards are those that the seed makes without `--mirror`, except that an invented shape is passed over if it's too like another pattern's mirror image. The sky is a different one.
-- In the sky's first note, "but it is never mirrored." becomes "and it may be mirrored." The key and the printed lines don't say which figures are.
+- In the sky's first note, "but it is never mirrored." becomes "and it may be mirrored." The key and the printed lines don't say which figures are flipped.
