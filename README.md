@@ -49,15 +49,15 @@ The card shows the pattern as you see it overhead, with north up and east left, 
 
 ## What's proved, checked and tested
 
-**Proved,** for calls that return:
-- The search, which tries pairs of stars as anchors, misses no copy at any angle, position or stated size, even if every star is off by the whole tolerance (src/search.stet). src/pose.stet defines a copy, with its turn and shift as exact fractions. With `--mirror`, a mirror image is a copy too, here and below.
-- Breaking up accidental copies only removes field stars, and leaves no copy but the answers. It changes no answer or decoy, and nor does the rest of filling the field (src/sky.stet, src/maker.stet).
-- If the maker finds a sky, that has every pattern it was given, and the limits, the numbers of decoys and field stars, and the choice of `--mirror` in the options. If it refuses, nothing is saved (src/maker.stet, src/main.stet). That it ever finds one is only tested.
-- The parser gets the file's whole text. All the patterns that it returns, or just those that `--pick` names, come first in the puzzle that's drawn, unchanged and in their order. An unknown name is refused (src/main.stet). That the parser reads them as you drew them is only tested.
-- The places worked out for a card's stars are the pattern exactly to scale, the same way up (src/sheet.stet). Writing them into the SVG is only tested.
-- The marks that are chosen for a list of magnitudes follow the rule above, and a tie goes to the first (src/magnitude.stet). That each star gets its own magnitude from the file is only tested.
-- The chart chooses an atlas star's own mark for it in its answer and in every decoy, even as the stray (src/chart.stet). The card's marks, and writing any mark into the SVG, are only tested.
-- The sky's chart is the same for any two puzzles with the same stars, field and marked stars, whichever figures are the answers, if both or neither use an atlas. An atlas pattern marks all its stars, and any other marks its anchors. A star that's neither bright nor from an atlas has a size that depends only on its place (src/chart.stet). The page around the chart doesn't depend on where any star is (src/sheet.stet). Putting the two together is only tested.
+**Proved,** for calls that return. These are about what the program works out. That the saved pictures show it is only tested.
+- The search misses no copy of a pattern at any angle, position or stated size, even if every star is off by the whole tolerance (src/search.stet). src/pose.stet defines a copy. With `--mirror`, a mirror image is a copy too, here and below.
+- Breaking up accidental copies only removes field stars, and leaves no copy but the answers. Filling the field changes no answer or decoy (src/sky.stet, src/maker.stet).
+- A finished puzzle has the numbers of decoys and field stars that you asked for, and is checked by your sizes, tolerance, `--miss` and `--mirror`. If the order is refused, nothing is saved (src/maker.stet, src/main.stet). It's only tested that an order ever succeeds, that `--invent` and `--stars` are obeyed, and that `--mirror` flips anything.
+- Every pattern that's read from your file is hidden, or just those that `--pick` names. They come first, unchanged and in the file's order. An unknown name is refused (src/main.stet). That every line is read, and read as you drew it, is only tested.
+- A card's stars are laid out exactly to scale, and the same way up as the pattern (src/sheet.stet).
+- An atlas pattern's marks follow its magnitudes, by the rule above. A tie for the two brightest goes to the star that's named first (src/magnitude.stet). That each star gets its own magnitude from the file is only tested.
+- An atlas star has its own mark in its answer and in every decoy, even as the stray (src/chart.stet). That its card has the same mark is only tested.
+- The way that a star is drawn doesn't tell an answer from a decoy (src/chart.stet). Both have the same marks: by magnitude for an atlas pattern, or else bright for the two farthest stars. Any other star that isn't bright gets its size from its place, whatever it belongs to. The rest of the sky's page doesn't depend on where any star is (src/sheet.stet). A figure's place can still be a slight hint, since answers try to keep away from each other.
 
 **Checked on every run,** before anything is drawn, by a check that's proved to pass only if these hold (src/puzzle.stet). They're about the puzzle in memory, and not the saved pictures.
 - Each answer is a copy of its pattern, and no copy uses any other star.
@@ -67,7 +67,7 @@ The card shows the pattern as you see it overhead, with north up and east left, 
 - The stars to draw are exactly the answers, the decoys and the field, listed by position. All are inside the sky and more than 16 apart, so no two figures share one.
 
 **Also checked on every run,** by checks that are themselves only tested:
-- A decoy misses by more than `--miss` in the other ways that its pattern lines up with all but one of its stars, at a stated size (src/refit.stet). With `--mirror`, those include mirrored ways. Without it, this check can overlook a fit at the very end of the sizes, as NOTES.md explains.
+- If a pattern can be laid on its decoy another way, at a stated size and with all but one star lined up, the last still misses by more than `--miss` (src/refit.stet). With `--mirror`, that includes flipping it. Without `--mirror`, a rare decoy misses by less, at very nearly the smallest or largest size. NOTES.md has an example.
 - No two dots on a card overlap (src/sheet.stet). Both pictures are drawn before either is saved.
 
 **Only tested:**
