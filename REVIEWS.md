@@ -18,7 +18,7 @@ I found two small bugs, both in how the key is drawn. I found no missing answer,
 2. **A decoy's line can be all but solid if the pen goes back along it.**
    - Input: `tmp/main -o out --seed 1 --theme paper --decoys 4 p.txt`, with `Cross: 0,6 0,3 -4,2 0,3 4,4 0,3 0,-5 0,3 0,6`. README.md says "Name a star again to go back to it."
    - Right: decoys are as dotted as they are when the same lines are drawn with slashes. NOTES.md says that a decoy is dotted, and the key says "Solid lines join the real constellations."
-   - Got: on some lines the gaps shrink from 4 units to about half a unit, or 0.1 mm on A4. One decoy's whole crossbar looks solid, like the line to its empty place. The answer is still bolder, and has its rings.
+   - Got: on some lines the gaps shrink from 4 units to about 1, or 0.2 mm on A4. One decoy's whole crossbar looks nearly solid, like the line to its empty place. The answer is still bolder, and has its rings.
 
 ### Gaps for the owner to decide
 - **A decoy can miss by less than the sheet says.** With `--seed 276 --stars 3 --invent 2 --miss 60 --field 0`, the sheet says "more than 60", and one misses by 36, as NOTES.md warns. Supplied triangles do it too. With `--mirror`, the largest shortfall that I saw was about one tolerance, which nudging the pattern explains.
