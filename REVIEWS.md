@@ -28,3 +28,35 @@ I found two small bugs, both in how the key is drawn. I found no missing answer,
 - **Some joined lines still lose a pattern without a warning.** `A: 0,0/1,0/0,2 B: 0,0 1,0 0,3` hides only B, under a long name. So do two atlas lines joined in that way.
 - **With a small tolerance, a shape that looks like a second copy can stay.** With `--seed 2 --tolerance 1 --stars 4`, the third pattern fits other stars to within 2.6, the smallest dot's radius. The key doesn't mark them. Only decoys have to be off by more than 5.
 - **A hopeless order is slow to be refused,** as README.md warns. `--seed 1 --mirror --stars 12 --field 5000` took two minutes.
+
+## 2027-01-08, a second review, at b08d8ff
+
+I found three more small bugs, and none makes a puzzle's answer wrong. The code hasn't changed, so the review above still stands.
+
+### What I tried
+- 1,000 random orders without `--mirror`, against a build of a43d43d, from before that option. Every picture, printed line and refusal was the same.
+- Sheets of 7 to 60 patterns, 1,500 field stars (26 seconds), the largest seed and sizes, and printing to PDF. I measured the cards' marks as they come out on the page.
+- Every choice of one, two or three atlas patterns, on three seeds, with and without `--mirror`. I also paired them with README.md's patterns, Scorpius and the Little Dipper.
+- 4,800 skies searched as a member would, from pairs of bright stars, for shapes that the key doesn't explain.
+- Guessing the answer without matching it. In 300 usual skies, the outermost or loneliest of a pattern's three figures is its answer 39% of the time, so the hint is as slight as README.md says.
+- About 60 odd files and options, including files joined by `cat`. Also a size limit while saving, and a folder where the key or its draft goes. No saved file was lost.
+
+### Bugs, worst first
+1. **With seven or more patterns, an atlas star's dot on its card doesn't match the sky or the legend.**
+   - Input: `tmp/main -o out --seed 1 --tolerance 1 --decoys 1 --invent 1 patterns/atlas.txt`, which has nine cards.
+   - Right: Cassiopeia's three dots have radii of 4, 3 and 3 on its card, as in the sky. Rule 9 says that an atlas star "looks the same on its card, in its answer and in every decoy", and the legend says that it's for the cards.
+   - Got: 2.7, 2.0 and 2.0 on the page, while the legend's dots are still 4, 3 and 2. So its star of magnitude 2.3 reads as "under 3.5", and those of 2.7 and 3.4 as "3.5 or fainter". Every card is affected, in both pictures. With seven or eight cards it's milder: 3.4, 2.6 and 2.6.
+2. **After two files are joined, a line that's commented out can be hidden as a pattern.**
+   - Input: `printf 'Kite: 0,0 2,3 0,4 -1,3\r\n' > a.txt`, and `printf '\xef\xbb\xbf# Hook: 0,0 0,6 2,8 5,7 3,4\r\n' > b.txt`, which starts with a byte order mark, as some Windows editors' files do. Then `cat a.txt b.txt > p.txt` and `tmp/main -o out --seed 1 p.txt`.
+   - Right: only Kite is hidden, or line 2 is refused. By itself, b.txt "has no patterns".
+   - Got: "hid 2 patterns", with a card named "# Hook". If that line isn't a comment, `--pick Hook` fails with `no pattern is named "Hook": the file has "Kite", "Hook"`, where the mark can't be seen.
+3. **A refusal can give the wrong reason.**
+   - Input: `tmp/main -o out --seed 1 --max-size 218 p.txt`, with the atlas's Orion and then README.md's Belt.
+   - Right: it says that Orion makes an extra copy of Belt, as it does with `--max-size 220`. README.md promises to say what to change.
+   - Got: "found no place for Orion with its stars inside the sky and over 16 apart: try other sizes, or fewer patterns". Yet Orion has room, as `--pick Orion` shows, and larger sizes are refused too. A 14-star Scorpius with Belt does the same at the usual sizes.
+
+### Gaps for the owner to decide
+- **An accident can be a nearer miss than any decoy, and the key doesn't show it.** In 479 of 1,000 skies with `--stars 4`, a pattern fits two bright stars with only one star out of place, by 30 or less. With `--seed 677`, the third pattern can be nudged to within 6 of 228,391, 264,568, 200,484 and 110,482. The sheet allows 4, and says that a decoy is off by more than 30, so a member could fairly claim it. At the usual settings, it's 18 skies in 1,000.
+- **A copy just outside the stated sizes stays, even if it's all bright.** With `--seed 1 --pick "Summer Triangle" patterns/atlas.txt`, three bright stars fit to within 2 at a size of 340, where the sheet allows 320. They're at 512,802, 446,603 and 209,848, and only the ruler rules them out.
+- **Some picks of three from the atlas are usually refused.** Orion, Summer Triangle and Leo failed for 34 of 40 seeds, and for only one with `--decoys 1`. Every refused three that I saw had Summer Triangle. README.md warns only that eight are too many.
+- **A pattern whose name starts with `#` is skipped without a warning,** as in `#1 Kite: 0,0 2,3 0,4 -1,3`.
