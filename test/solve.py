@@ -369,6 +369,10 @@ for seed in range(4):
         check(f"{limits} --stars 3 --invent 2", patterns=2, decoys=2)
         check(f"{limits} lopsided.txt", patterns=2, decoys=2)
 
+# These seeds try a decoy that a triangle's short side fits, at the very end of the stated sizes.
+for seed in 276, 273, 320, 798:
+    check(f"--seed {seed} --stars 3 --invent 2 --miss 60 --field 0", patterns=2, decoys=2)
+
 
 def with_random_strokes(stars, rng):
     """Returns a drawing of the stars in strokes of any length, some of which go back to a star."""
