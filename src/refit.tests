@@ -1,3 +1,6 @@
+import math { tau }
+import random
+import ./puzzle { has_room }
 import ./rules { usual_rules }
 import ./samples { mirror_rules, points, shape, unmoved }
 
@@ -50,4 +53,28 @@ test "on a mirrored sheet, a fit to a short side counts if nudging would give it
   max_size = each(310, 320)
   rules = Rules { ..mirror_rules, max_size, tolerance: 1, miss: 60 }
   expect has_closer_fit(decoy, sail, rules) == (max_size == 320)
+}
+
+test "on any sheet, a fit of all but one star is found, at any stated size" (seed: u32) {
+  var rng = random.new(seed)
+  own = List.filled_by(each(3, 4), _ => Point.random(edit rng, 1000.0))
+  pattern = Pattern("Any", own, []) else return
+  rules = Rules { ..each(usual_rules, mirror_rules), tolerance: 1 + rng.below(4), miss: 100 }
+  size = each(160.2, 240.0, 319.8)
+  is_mirrored = rules.may_mirror and rng.chance(0.5)
+  pose = Pose(pattern, Point(0, 0), size, rng.float() * tau, is_mirrored)
+  expect pose.has_allowed_size(pattern, rules.matching())
+
+  // Each star is off by up to the whole tolerance, and then one of them by 20 more.
+  var stars = own.map(star => {
+    nudged = pose.place(star).plus(Point.polar(F64(rules.tolerance), rng.float() * tau))
+    if pose.puts_within(star, nudged, rules.tolerance) { nudged } else { pose.place(star) }
+  })
+
+  stray = rng.below(stars.size)
+  stars[stray] = stars[stray].plus(Point.polar(20.0, rng.float() * tau))
+  if not has_room(stars, []) { return }  // No sky has such a decoy.
+
+  planted = Pose { ..unmoved, shift: Point(5000, 0) }
+  expect has_closer_fit(Decoy { figure: Figure { stars, pose: planted }, stray }, pattern, rules)
 }
