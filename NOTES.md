@@ -2,16 +2,15 @@
 
 ## Open questions
 - **Should `--mirror` flip real constellations too?** It was asked for every answer and decoy, but rule 10 says that a real constellation is never mirrored, and the request didn't lift that. So an atlas pattern's answer and decoys stay as they are overhead, and only `x,y` and invented patterns are flipped. Those include the sketches in patterns/northern.txt, since nothing says that an `x,y` drawing is real. The note still says "it may be mirrored", even if every pattern on the sheet is from an atlas.
-- **May a few old seeds change, so that their decoys miss by enough?** Without `--mirror`, a rare decoy misses by less than `--miss` if its pattern is laid on another way, at the very end of the stated sizes. One misses by only 36 with `--seed 276 --stars 3 --invent 2 --miss 60 --field 0`. Those orders have to stay the same, so it's mended only for `--mirror`.
 - **Should other joined lines be refused if the first has only slashes between its stars?** `A: 0,0/1,0/0,2 B: 0,0 1,0 0,3` has always worked, as one drawing with a long name, and so it still does. Such a line is refused only if it has atlas stars and then an `x,y` drawing.
 
 ## Rules that must always hold
 1. Every pattern, exactly as its card draws it, is really in the sky, at one of the stated sizes, where the key shows it. Only with `--mirror` may it be flipped over.
 2. No pattern is there a second time, within the stated sizes and tolerance. With `--mirror`, a mirror image counts.
-3. Every decoy has one star out of place, by a distance that I can see.
+3. Every decoy has one star out of place, by a distance that I can see. It misses by more than `--miss` whichever way its pattern is lined up on it at a stated size.
 4. Breaking up an accidental copy never takes a star from a real answer.
 5. The sky and the key show the same stars, and the sky doesn't give the answers away.
-6. The same seed and options make the same puzzle, and a seed still makes the sky that it always has.
+6. The same seed and options make the same puzzle, and a seed still makes the sky that it always has, unless a decoy in that sky broke rule 3, or nearly did.
 7. The key marks every star of every decoy, and never draws a decoy as it does an answer.
 8. Every pattern that I supply is pictured as I drew it, on a card that I can see.
 9. An atlas star looks the same on its card, in its answer and in every decoy, even as the stray, so brightness never tells an answer from a decoy.

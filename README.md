@@ -67,7 +67,7 @@ The card shows the pattern as you see it overhead, with north up and east left, 
 - The stars to draw are exactly the answers, the decoys and the field, listed by position. All are inside the sky and more than 16 apart, so no two figures share one.
 
 **Also checked on every run,** by checks that are themselves only tested:
-- If a pattern can be laid on its decoy another way, at a stated size and with all but one star lined up, the last still misses by more than `--miss` (src/refit.stet). With `--mirror`, that includes flipping it. Without `--mirror`, a rare decoy misses by less, at very nearly the smallest or largest size. NOTES.md has an example.
+- If a pattern can be laid on its decoy another way, at a stated size and with all but one star lined up, the last still misses by more than `--miss` (src/refit.stet). With `--mirror`, that includes flipping it. That's measured with two stars lined up exactly, so nudging the pattern can bring the last a little nearer.
 - No two dots on a card overlap (src/sheet.stet). Both pictures are drawn before either is saved.
 
 **Only tested:**

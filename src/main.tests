@@ -182,6 +182,11 @@ const printed: List<Printed> = [
     removed: "1 star",
     digest: "d442fc1baad2d73f",
   },
+  Printed {
+    arguments: "--seed 276 --stars 3 --invent 2 --miss 60 --field 0",
+    hid: "Seed 276: hid 2 patterns and 4 decoys among 18 stars.",
+    digest: "cd5722eb38b9697e",
+  },
 ]
 
 test "other orders make the skies that they always have, and print the same" with scenarios {

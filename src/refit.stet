@@ -33,9 +33,6 @@ fn fits_one_way(decoy: Decoy, pattern: Pattern, rules: Rules, is_mirrored: Bool)
 // How far off the size may be once these two stars are pinned. Their own distance may be off by two
 // tolerances, and that's magnified if they're closer together than the anchors.
 fn size_slack(pattern: Pattern, first: Point, second: Point, rules: Rules) -> Int {
-  // This is too little for a close pair, but any more would change the skies of old seeds.
-  if not rules.may_mirror { return 2 * rules.tolerance }
-
   stretch = (F64(pattern.squared_size()) / F64(second.squared_distance(first))).sqrt()
   slack = (F64(2 * rules.tolerance) * stretch).ceil().to_int() else panic("the stars differ")
   slack + 2  // The anchors' places are rounded.

@@ -44,14 +44,14 @@ test "if a mirror image counts, a decoy has to miss either way over" (is_mirrore
   if not is_mirrored { expect not has_closer_fit(decoy, sword, usual_rules) }
 }
 
-test "on a mirrored sheet, a fit to a short side counts if nudging would give it a stated size" {
+test "a fit to a short side counts if nudging would give it a stated size" {
   // Pinned to the first two stars, the sail's size is 323. Within the tolerance it can be 320, and
   // its last star is then only 55 off.
   sail = shape("Sail", [(4332, 3207), (2092, 3690), (668, 660)])
   stars = points([(375, 906), (378, 740), (654, 728)])
   decoy = Decoy { figure: Figure { stars, pose: unmoved }, stray: 0 }
   max_size = each(310, 320)
-  rules = Rules { ..mirror_rules, max_size, tolerance: 1, miss: 60 }
+  rules = Rules { ..each(usual_rules, mirror_rules), max_size, tolerance: 1, miss: 60 }
   expect has_closer_fit(decoy, sail, rules) == (max_size == 320)
 }
 
