@@ -10,6 +10,7 @@ fn with_tool(scene: fn()) {
   twice = kite + "Another {kite}"
   short = kite + "Pair: 0,0 1,1"
   joined = hook + "Belt: 5h,1d,2 6h,2d,2 7h,0d,2 Kite: 0,0 2,3 0,4 -1,3\n"
+  slashed = hook + "A: 0,0/1,0/0,2 B: 0,0 1,0 0,3\n"
   files: List<(Str, [u8])> = [
     ("kite.txt", kite),
     ("key.svg", kite),
@@ -22,6 +23,7 @@ fn with_tool(scene: fn()) {
     ("variable.txt", "Slip: 6h,+7d,1 6h30m,+2d,2 5h,-3d,3 6h00m,7d,1.1\n"),
     ("wide.txt", "Too Wide: 0h,0d,1 3h,+20d,2 6h01m,0d,3\n"),
     ("joined.txt", joined),
+    ("slashed.txt", slashed),
     ("twins.txt", "Twins: 0h,0d,1 0h,0.43d,1 1h20m,+1d,3\n"),
   ]
   scenarios.run(main, autostart: false, files: files, scene)
@@ -58,16 +60,18 @@ test "saves a sky and a key for a supplied pattern" with scenarios {
   })
 }
 
-test "a pattern's name may have a colon" with scenarios {
+test "a pattern's name may have a colon, and slashes" with scenarios {
+  (name, drawing) =
+    each(("Week 2: The Hook", "0,0 0,6 2,8 5,7 3,4"), ("Week 2: Hook/Crook", "0,0/0,6/2,8/5,7/3,4"))
   with_tool(() => {
-    scenarios.write_file("p.txt", "Week 2: The {hook}")
+    scenarios.write_file("p.txt", "{name}: {drawing}\n")
     stdout = """
       Seed 1: hid 1 pattern and 2 decoys among 15 stars.
       Removed 0 stars to break up accidental copies.
       Saved sky.svg and key.svg in out\n
       """
     expect run_command("-o out --seed 1 --field 0 p.txt") == CommandResult { stdout }
-    expect saved("out/sky.svg").contains(">Week 2: The Hook<")
+    expect saved("out/sky.svg").contains(">{name}<")
   })
 }
 
@@ -375,6 +379,7 @@ test "a refusal gives its reason, and saves nothing" with scenarios {
     ("variable.txt", 2, "line 1: a star is named again with a different magnitude"),
     ("wide.txt", 2, "line 1: the stars span more than 90.0 degrees"),
     ("joined.txt", 2, "line 2: each pattern needs a line of its own"),
+    ("slashed.txt --field 0", 2, "line 2: each pattern needs a line of its own"),
     ("--invent 0", 2, "there's nothing to hide"),
     ("--mirror=yes", 2, "--mirror"),
     ("--stars 2", 2, "--stars"),
