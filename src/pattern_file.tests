@@ -79,6 +79,30 @@ test "whatever comes between two patterns, both are read or the file is refused"
   expect patterns.size >= 2 or between.has('#')
 }
 
+const pen_moves: List<Text> = ["/", " ", "\t", "//", " / ", "/ "]
+
+// Returns a valid line, with one of the pen's moves before each star, or nothing before the first.
+fn line_of(name: Str, is_atlas: Bool, moves: [u8; 3]) -> Text {
+  stars = if is_atlas { ["1h,0d,1", "2h,0d,1", "1h,5d,1"] } else { ["0,0", "1,0", "0,2"] }
+  var line = "{name}:"
+  for i, star in stars {
+    if i > 0 or moves[i] % 2 == 0 { line.add(pen_moves[moves[i] / 2 % pen_moves.size]) }
+    line.add(star)
+  }
+
+  line
+}
+
+test "any two lines are read apart, and refused if they're joined" (moves: [[u8; 3]; 2]) {
+  (first_name, second_name) = each(("A", "B"), ("Week 2: A/a", "Week 3: B/b"))
+  first = line_of(first_name, each(false, true), moves[0])
+  second = line_of(second_name, each(false, true), moves[1])
+  expect parse("{first}\n{second}").map(pattern => pattern.name) == [first_name, second_name]
+
+  joint = each(" ", "", "/", "; ")
+  expect parse("{first}{joint}{second}") fails BadLine { number: 1, problem: :two_drawings }
+}
+
 const northern: [u8] = embed "../patterns/northern.txt"
 
 test "the patterns that come with the program can be read" {
