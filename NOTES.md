@@ -2,7 +2,6 @@
 
 ## Open questions
 - **Should `--mirror` flip real constellations too?** It was asked for every answer and decoy, but rule 10 says that a real constellation is never mirrored, and the request didn't lift that. So an atlas pattern's answer and decoys stay as they are overhead, and only `x,y` and invented patterns are flipped. Those include the sketches in patterns/northern.txt, since nothing says that an `x,y` drawing is real. The note still says "it may be mirrored", even if every pattern on the sheet is from an atlas.
-- **Should other joined lines be refused if the first has only slashes between its stars?** `A: 0,0/1,0/0,2 B: 0,0 1,0 0,3` has always worked, as one drawing with a long name, and so it still does. Such a line is refused only if it has atlas stars and then an `x,y` drawing.
 
 ## Rules that must always hold
 1. Every pattern, exactly as its card draws it, is really in the sky, at one of the stated sizes, where the key shows it. Only with `--mirror` may it be flipped over.
@@ -34,7 +33,7 @@
 - In the key, a decoy's star that's on none of its pattern's lines has a dotted ring in the pattern's color, and so does such a stray star, where it really is. A star is on a line if the pen joins it to another, and not if a line merely passes over it. The ring is a little wider than an answer's. Only a key with such a ring has the note about it, which comes last.
 - A decoy is passed over if resizing the pattern, or laying it on another way, would hide its miss. So a star that's far from all the others may never be the stray.
 - Answers try to keep away from each other, so they're a little likelier than decoys to be near the edge or in an open patch.
-- A pattern's name may have a colon, but not one with stars of either kind after it, even a single star. A long name is drawn smaller, to fit its card.
+- A pattern's name may have slashes and a colon, but not a colon with stars of either kind after it, even a single star. So two lines that are joined by mistake are refused, whether spaces or slashes part their stars. A long name is drawn smaller, to fit its card.
 - `--miss` is at least 16, and at least six times `--tolerance`. `--min-size` is less than `--max-size`.
 - The output folder is made if it's missing, and an earlier sky and key there are replaced, unless either is read-only. They stay until both new pictures are written, so a full disk spares them. A run that's cut short after that may leave a sky with no key, but never with the wrong one.
 

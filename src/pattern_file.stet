@@ -68,18 +68,16 @@ fn parse_pattern(text: Str) -> Pattern {
   if is_atlas { return parse_atlas_drawing(name.trim(), drawing) }
 
   pattern = parse_flat_drawing(name.trim(), drawing)
-  if has_atlas_drawing(name) { fail Problem.two_drawings }
+  if has_drawing(name, counts_atlas_stars: true) { fail Problem.two_drawings }
   pattern
 }
 
-fn has_drawing(text: Str, is_atlas: Bool) -> Bool {
-  rest = text.cut(':').1 else return false
-  rest.words().any(word => parse_star(word) is not none or (is_atlas and atlas.is_star(word)))
-}
-
-fn has_atlas_drawing(text: Str) -> Bool {
-  rest = text.cut(':').1 else return false
-  rest.replace("/", " ").words().any(atlas.is_star)
+// Whether a name has a colon with a star after it.
+fn has_drawing(name: Str, counts_atlas_stars: Bool) -> Bool {
+  rest = name.cut(':').1 else return false
+  rest.replace("/", " ")
+    .words()
+    .any(word => parse_star(word) is not none or (counts_atlas_stars and atlas.is_star(word)))
 }
 
 fn parse_flat_drawing(name: Str, drawing: Str) -> Pattern {
