@@ -343,6 +343,23 @@ test "hides atlas patterns, marks their stars and prints their spans" with scena
   })
 }
 
+test "Cassiopeia fits among nine cards, and Orion among eight" with scenarios {
+  (name, invented, hid, span) = each(
+    ("Cassiopeia", 8, "9 patterns and 0 decoys among 45 stars", "13.3"),
+    ("Orion", 7, "8 patterns and 0 decoys among 42 stars", "18.6"),
+  )
+  with_tool(() => {
+    stdout = """
+      Seed 1: hid {hid}.
+      Removed 0 stars to break up accidental copies.
+      {name} spans {span} degrees.
+      Saved sky.svg and key.svg in out\n
+      """
+    order = "--seed 1 --pick {name} --invent {invented} --decoys 0 --field 0"
+    expect run_command("-o out {order} atlas.txt") == CommandResult { stdout }
+  })
+}
+
 test "picking makes the puzzle that a file of just those lines does" with scenarios {
   with_tool(() => {
     scenarios.write_file("all.txt", pleiades + bull + kite)
@@ -396,6 +413,7 @@ test "a refusal gives its reason, and saves nothing" with scenarios {
     ("kite.txt --miss 400", 1, "found no place for a decoy that clearly misses Kite"),
     ("twice.txt", 1, "every place tried for Kite made an extra copy of Another Kite"),
     ("--stars 3 --invent 1 --field 500", 1, "field stars fit without"),
+    ("atlas.txt --pick Orion --invent 8 --decoys 0 --field 0", 1, "Orion would blur"),
     ("twins.txt --min-size 800 --max-size 900 --decoys 0 --field 0", 1, "Twins would blur"),
   )
   with_tool(() => {

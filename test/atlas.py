@@ -13,7 +13,7 @@ from math import acos, asin, atan2, cos, degrees, hypot, radians, sin, tau
 from pathlib import Path
 from typing import NamedTuple
 
-from layout import Box, box_around, box_of, boxes_in, check_layout, view_of
+from layout import Box, box_around, box_of, boxes_in, check_layout, scale_of, view_of
 from picture import center, labels_in, lines_in, marks, read_picture, rings_in, stars_in
 
 
@@ -206,6 +206,13 @@ for row in shipped:
 # These have the smallest cards, and then the longest rulers.
 check(shipped, "--seed 1 --max-size 700 --tolerance 1 --decoys 0 --field 0")
 check(shipped[2:3], "--seed 1 --min-size 996 --max-size 1000 --decoys 1 --field 0")
+
+# Among nine cards, Cassiopeia's dots come out on the page as they do in the sky.
+_, *pages = run(shipped[2:3], "--seed 1 --invent 8 --decoys 0 --field 0")
+for page in pages:
+    card = marks(page, "card")[0]
+    radii = [round(float(radius) * scale_of(card), 1) for radius in radii_in(card).values()]
+    assert radii == [4, 5, 5, 3, 3], radii
 
 for seed in range(40):
     rng = random.Random(seed)

@@ -28,6 +28,12 @@ def view_of(svg):
     return Box(*map(float, svg.get("viewBox").split()))
 
 
+def scale_of(svg):
+    """How many of the page's units one of a card's own comes out as."""
+    box, view = box_of(svg), view_of(svg)
+    return min(box.width / view.width, box.height / view.height)
+
+
 def box_around(spot, radius):
     return Box(spot.real - radius, spot.imag - radius, 2 * radius, 2 * radius)
 
