@@ -8,7 +8,7 @@ import os
 import random
 import re
 import subprocess
-from itertools import combinations
+from itertools import accumulate, combinations
 from math import acos, asin, atan2, cos, degrees, hypot, radians, sin, tau
 from pathlib import Path
 from typing import NamedTuple
@@ -76,7 +76,7 @@ def run(rows, arguments):
     """Returns the printed lines, the sky and the key."""
     Path("p.txt").write_text("\n".join(rows))
     command = [os.environ["PROGRAM"], "-o", "out", "p.txt", *arguments.split()]
-    printed = subprocess.check_output(command, text=True).splitlines()
+    printed = subprocess.check_output(command, text=True, stderr=subprocess.PIPE).splitlines()
     return printed, read_picture("out/sky.svg"), read_picture("out/key.svg")
 
 
@@ -92,14 +92,45 @@ def chart_of(page):
     return page.find(".//*[@id='stars']")
 
 
-def check_card(card, plain, pattern):
+def radii_due(plain, pattern):
+    """Returns the radii that the stars on a pattern's card have in the sky."""
+    return pattern.radii or "".join(with_new_dots(radii_in(plain)).values())
+
+
+def bright_marks_in(element):
+    """Yields each bright star's place, and the way from there to each corner of its mark."""
+    for path, dot in zip(element, element[1:]):
+        if path.tag.endswith("path"):
+            numbers = list(map(float, re.findall(r"-?[\d.]+", path.get("d"))))
+            corners = accumulate(map(complex, numbers[::2], numbers[1::2]))
+            yield center(dot), [corner - center(dot) for corner in corners]
+
+
+def check_marks(card, radii, page):
+    """As they come out on the page, a card's marks are whole, and are the sky's to within 2%."""
+    scale = scale_of(card)
+    for written, due in zip(radii_in(card).values(), radii, strict=True):
+        shown = float(written) * scale
+        assert abs(shown / int(due) - 1) <= 0.02, f"a dot of {due} comes out as {shown:.2f}"
+
+    (_, in_sky), *_ = bright_marks_in(chart_of(page))
+    for star, corners in bright_marks_in(card):
+        for corner, due in zip(corners, in_sky, strict=True):
+            assert abs(corner * scale / due - 1) <= 0.02, "a bright mark has another size"
+            is_on_card = view_of(card).holds(box_around(star + corner, 0.01))
+            assert is_on_card or card.get("overflow") == "visible", "a bright mark is cut off"
+
+
+def check_card(card, plain, pattern, page):
     """The card is the x,y drawing's, but for its marks and its span."""
     for star, other in zip(stars_in(card), stars_in(plain), strict=True):
         assert star == other, f"{pattern.name} is bent, turned or mirrored"
     assert lines_in(card) == lines_in(plain)
 
-    radii = pattern.radii or "".join(with_new_dots(radii_in(plain)).values())
-    assert "".join(radii_in(card).values()) == radii
+    radii = radii_due(plain, pattern)
+    check_marks(card, radii, page)
+    if len(marks(page, "card")) <= 6:
+        assert "".join(radii_in(card).values()) == radii
     assert len(card.findall("{*}path")) == radii.count("5"), "a bright star has no points"
     span = [f"{pattern.span}° across"] if pattern.span else []
     assert labels_in(card) == labels_in(plain) + span
@@ -149,11 +180,25 @@ def check_legend(page):
     assert not any(a.overlaps(b) for a in own for b in rest), "the legend overlaps a mark"
 
 
+def would_overlap(plain, pattern):
+    """Whether two stars on the x,y drawing's card are too close for the dots that the sky has."""
+    dots = zip(stars_in(plain), map(int, radii_due(plain, pattern)))
+    return any(abs(a - b) * scale_of(plain) < r + s for (a, r), (b, s) in combinations(dots, 2))
+
+
+def run_as_drawings(patterns, arguments):
+    return run([f"{each.name}: {each.drawing}" for each in patterns], arguments)
+
+
+def with_invented(patterns, cards):
+    return patterns + [Pattern("An invented pattern", "")] * (len(cards) - len(patterns))
+
+
 def check(rows, arguments):
     print("checking", arguments, *rows, sep="\n  ", flush=True)
     patterns = list(map(read_pattern, rows))
     printed, *pages = run(rows, arguments)
-    before, *plain_pages = run([f"{each.name}: {each.drawing}" for each in patterns], arguments)
+    before, *plain_pages = run_as_drawings(patterns, arguments)
     spans = [f"{each.name} spans {each.span} degrees." for each in patterns if each.span]
     assert printed == before[:-1] + spans + before[-1:]
 
@@ -167,11 +212,26 @@ def check(rows, arguments):
                 assert list(map(center, rings_in(figure))) == list(map(center, rings_in(other)))
 
         cards = marks(page, "card")
-        invented = [Pattern("An invented pattern", "")] * (len(cards) - len(patterns))
-        for each in zip(cards, marks(plain, "card"), patterns + invented, strict=True):
-            check_card(*each)
+        for each in zip(cards, marks(plain, "card"), with_invented(patterns, cards), strict=True):
+            check_card(*each, page)
         check_layout(page)
         check_legend(page)
+
+
+def check_or_refused(rows, arguments):
+    """The order is refused just if two dots would overlap on a card. Returns whether it was met."""
+    patterns = list(map(read_pattern, rows))
+    cards = marks(run_as_drawings(patterns, arguments)[1], "card")
+    if not any(map(would_overlap, cards, with_invented(patterns, cards))):
+        check(rows, arguments)
+        return True
+
+    try:
+        run(rows, arguments)
+    except subprocess.CalledProcessError as refusal:
+        assert refusal.returncode == 1 and "would blur together" in refusal.stderr, refusal.stderr
+        return False
+    raise AssertionError(f"two dots overlap: {arguments} {rows}")
 
 
 def write_angle(size, letter, rng):
@@ -203,7 +263,7 @@ assert len(shipped) == 8
 for row in shipped:
     check([row], "--seed 1")
 
-# These have the smallest cards, and then the longest rulers.
+# These have small cards, and then the longest rulers.
 check(shipped, "--seed 1 --max-size 700 --tolerance 1 --decoys 0 --field 0")
 check(shipped[2:3], "--seed 1 --min-size 996 --max-size 1000 --decoys 1 --field 0")
 
@@ -213,6 +273,14 @@ for page in pages:
     card = marks(page, "card")[0]
     radii = [round(float(radius) * scale_of(card), 1) for radius in radii_in(card).values()]
     assert radii == [4, 5, 5, 3, 3], radii
+
+# The cards are laid out by their number, and these have every size down to a third of the usual.
+roomy = "--max-size 700 --tolerance 1 --decoys 0 --field 0"
+were_met = set()
+for count in 6, 7, 9, 11, 13, 16, 19, 21, 25, 29, 33, 41:
+    for seed, row in enumerate([shipped[3], shipped[1], shipped[7]][: 3 if count < 20 else 1]):
+        were_met.add(check_or_refused([row], f"--seed {seed} --invent {count - 1} {roomy}"))
+assert were_met == {True, False}
 
 for seed in range(40):
     rng = random.Random(seed)
