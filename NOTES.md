@@ -14,6 +14,7 @@
 8. Every pattern that I supply is pictured as I drew it, on a card that I can see.
 9. An atlas star looks the same on its card, in its answer and in every decoy, even as the stray, so brightness never tells an answer from a decoy.
 10. A real constellation has the shape that I see overhead, never mirrored.
+11. What the notes and the legend say is true of the pictures as they come out on the page.
 
 ## Other rules
 - Without `--mirror`, a mirror image isn't a copy. No answer or decoy is mirrored, the sheet says so, and one that turns up by chance stays. About one usual sky in thirteen has one.
@@ -45,6 +46,8 @@
 - An atlas pattern is flattened stereographically about the mean direction of its distinct stars, and is then hidden as that `x,y` drawing would be, except that `--mirror` doesn't flip it. Magnitudes never move a star.
 - If an atlas pattern is hidden, every dot on the sheet has a radius of 2, 3 or 4, in place of 2.6, 3.1 or 3.6. The sky's notes then don't say that the bright stars are the farthest apart. Atlas lines that aren't picked change nothing.
 - Such a sheet has its legend under the notes, which are set closer to make room, since a decoy's empty place may be in any corner of the chart. A card's span is under its name, and takes no room from its stars.
+- On such a sheet, every card's dots and bright marks come out on the page within 2% of their size in the sky, even on an `x,y` or invented pattern's card. From seven cards on, the rest of a card is shrunk, and the order is also refused if two of those dots would overlap. So Orion fits among eight cards, and not among nine.
+- A bright mark's points don't count as its dot. On a small card they may reach a neighbor, the heading or past the card's edge, and are never cut off.
 - `--pick` goes by the exact name, and makes the puzzle that a file of just those lines would. Every line still has to be valid.
 
 ### With `--mirror`

@@ -45,7 +45,7 @@ To add your own, give each star's right ascension, declination and magnitude:
 
 Seconds, or minutes and seconds, may be left off, and only an angle's last part may have decimals. When you go back to a star, you may leave off its magnitude. A pattern may span up to 90.0 degrees. A file may mix atlas and `x,y` patterns, but a line may not.
 
-The card shows the pattern as you see it overhead, with north up and east left, and gives its span. A star is bright if its magnitude is under 1.5, or it's one of its pattern's two brightest. The rest are large dots under 2.5, medium dots under 3.5, and otherwise small. A legend on both pictures says so.
+The card shows the pattern as you see it overhead, with north up and east left, and gives its span. A star is bright if its magnitude is under 1.5, or it's one of its pattern's two brightest. The rest are large dots under 2.5, medium dots under 3.5, and otherwise small. A legend on both pictures says so. However small the cards are, their marks keep the size that they have in the sky, so a close pair such as Orion's belt may be refused on a sheet of many patterns.
 
 ## What's proved, checked and tested
 
@@ -74,7 +74,7 @@ The card shows the pattern as you see it overhead, with north up and east left, 
 - That the pictures show the puzzle. test/solve.py solves saved skies by a different method, from the cards and the chart alone, and compares what it finds with the key. It also checks the decoys, the bright stars, the badges, the ruler, the theme and the numbers that the sheet states.
 - That the key marks every star of every decoy, and draws answers solid and decoys dotted, each in its card's color (test/solve.py).
 - That both pictures' cards have the file's names, shapes and lines, in its order, and are on the page with nothing over them (test/cards.py).
-- That an atlas pattern has its real shape and span, is never mirrored, and is hidden just as its `x,y` drawing is. test/atlas.py flattens patterns by another method, across 0h and around both poles too, and compares the two puzzles. It also checks every star's mark, and that the spans and the legend are clear of everything else.
+- That an atlas pattern has its real shape and span, is never mirrored, and is hidden just as its `x,y` drawing is. test/atlas.py flattens patterns by another method, across 0h and around both poles too, and compares the two puzzles. It also checks every star's mark, and its size on the page among up to 41 cards, and that the spans and the legend are clear of everything else.
 - That a seed repeats its puzzle, and that figures come at all angles and sizes.
 - That `--mirror` flips each answer and decoy about half the time, whatever the others do, and flips no card. test/solve.py solves mirrored skies too.
 - Reading options and patterns, inventing patterns, and fitting names on cards.

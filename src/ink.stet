@@ -45,22 +45,34 @@ pub fn Theme.accent(self, index: Size) -> Text {
 // Dots differ more on a sheet where they can stand for magnitudes.
 pub type Dots = subtle | distinct
 
-table radius(brightness: Brightness, dots: Dots) -> Str {
-  :dim      | :subtle   => "2.6"
-  :modest   | :subtle   => "3.1"
-  :middling | :subtle   => "3.6"
-  :dim      | :distinct => "2"
-  :modest   | :distinct => "3"
-  :middling | :distinct => "4"
-  :bright   | _         => "5"
+table radius(brightness: Brightness, dots: Dots) -> Coordinate {
+  :dim      | :subtle   => 2.6
+  :modest   | :subtle   => 3.1
+  :middling | :subtle   => 3.6
+  :dim      | :distinct => 2
+  :modest   | :distinct => 3
+  :middling | :distinct => 4
+  :bright   | _         => 5
 }
 
-// Stars that are farther apart than this don't touch, unless both are bright.
+// How many times its usual size a star's mark is drawn.
+pub type Zoom = Decimal(4)
+
+fn zoomed(length: Coordinate, zoom: Zoom) -> Coordinate {
+  length.mul(zoom, :half_even) else panic("a mark is far larger than the page")
+}
+
+// A bright star's points end this far from its center.
+pub fn bright_reach(zoom: Zoom) -> Coordinate { zoomed(11, zoom) }
+
+// At their usual size, stars that are farther apart than this don't touch, unless both are bright.
 const dot_gap = 9
 pub const bright_gap = 10
 
+fn Spot.in_units(self) -> Point { Point(@x.units, @y.units) }
+
 pub fn are_apart(stars: [Spot], gap: Int = dot_gap) -> Bool {
-  points = stars.map(star => Point(star.x.units, star.y.units))
+  points = stars.map(star => star.in_units())
   for i, point in points {
     if not point.is_clear_of(points[..i], whole(gap).units) { return false }
   }
@@ -71,14 +83,31 @@ pub fn are_apart(stars: [Spot], gap: Int = dot_gap) -> Bool {
 expect are_apart([Spot(0, 0), Spot(50, 0), Spot(9, 1)])
 expect not are_apart([Spot(0, 0), Spot(50, 0), Spot(0, 9)])
 
-pub fn star(at: Spot, brightness: Brightness, dots: Dots, theme: Theme) -> Html {
+pub fn have_overlap(stars: [(Spot, Brightness)], dots: Dots, zoom: Zoom) -> Bool {
+  discs = stars.map(((spot, mark)) => (spot.in_units(), zoomed(radius(mark, dots), zoom).units))
+  for i, (center, size) in discs {
+    for (other, other_size) in discs[..i] {
+      if center.squared_distance(other) < (size + other_size).pow(2) { return true }
+    }
+  }
+
+  false
+}
+
+pub fn star(at: Spot, brightness: Brightness, dots: Dots, theme: Theme, zoom: Zoom = 1) -> Html {
+  size = number(zoomed(radius(brightness, dots), zoom))
   dot: Html = """
-    <circle class="star" cx="{number(at.x)}" cy="{number(at.y)}" r="{radius(brightness, dots)}" fill="{theme.star}"/>\n
+    <circle class="star" cx="{number(at.x)}" cy="{number(at.y)}" r="{size}" fill="{theme.star}"/>\n
     """
   if brightness is not :bright { return dot }
 
+  // Each side of a point goes `a` one way and `b` the other.
+  reach = bright_reach(zoom)
+  waist = zoomed(3, zoom)
+  (a, b) = (number(waist), number(reach - waist))
+  sides = "{a} {b} {b} {a}-{b} {a}-{a} {b}-{a}-{b}-{b}-{a} {b}-{a}"
   """
-    <path d="M{number(at.x)} {number(at.y - 11)}l3 8 8 3-8 3-3 8-3-8-8-3 8-3z" fill="{theme.star}"/>{dot}
+    <path d="M{number(at.x)} {number(at.y - reach)}l{sides}z" fill="{theme.star}"/>{dot}
     """
 }
 

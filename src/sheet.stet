@@ -1,7 +1,7 @@
 // Lays out a whole page: the chart, with the patterns and the instructions alongside.
 import markup
 import ./chart { View }
-import ./ink { Dots, Pen, Spot, Theme, label, whole }
+import ./ink { Dots, Pen, Spot, Theme, Zoom, label, whole }
 import ./magnitude { Brightness, bright_limit, middling_limit, modest_limit }
 import ./pattern { Pattern }
 import ./point { Point }
@@ -16,6 +16,12 @@ data Area { corner: Point, width: Int, height: Int }
 
 const panel = Area { corner: Point(1160, 135), width: 500, height: 810 }
 const card_gap = 12
+
+// A card with a shorter side than this is shrunk.
+const roomy_side = 220
+
+// The room below a card's stars, which is its narrowest margin.
+const card_foot = 24
 
 // A star that's lost under another would have the reader looking for the wrong pattern.
 type CardStars = List<(Spot, Brightness)>
@@ -180,24 +186,38 @@ fn card_area(index: Size, count: Size) -> Area {
 // A card that's too small for its marks is drawn larger, and then shrunk as a whole.
 fn draw_card(pattern: Pattern, index: Size, area: Area, dots: Dots, theme: Theme) -> Html {
   side = min(area.width, area.height)
-  width = area.width * max(side, 220) / side
-  height = area.height * max(side, 220) / side
+  width = area.width * max(side, roomy_side) / side
+  height = area.height * max(side, roomy_side) / side
 
-  inside = Area { corner: Point(26, 66), width: width - 52, height: height - 90 }
+  // Where a dot gives a magnitude, it has to come out on the page at the size that the sky has.
+  is_enlarged = dots is :distinct and side < roomy_side
+  zoom: Zoom = if is_enlarged { undo_shrinking(width + 2, height + 2, area) } else { 1 }
+
+  inside = Area { corner: Point(26, 66), width: width - 52, height: height - 66 - card_foot }
   stars = fit(pattern.stars, inside)
   marked = List.filled_by(stars.size, i => (stars[i], pattern.mark(i) else :middling))
   shown = CardStars.of(marked) else fail Blurred { pattern: pattern.name }
-  marks = shown.map(((spot, mark)) => ink.star(spot, mark, dots, theme))
+  if ink.have_overlap(shown, dots, zoom) { fail Blurred { pattern: pattern.name } }
+  marks = shown.map(((spot, mark)) => ink.star(spot, mark, dots, theme, zoom))
+
+  // On the smallest cards, a bright star's points may reach into the gap between two cards.
+  overflow: Literal? = if ink.bright_reach(zoom) > whole(card_foot) { "visible" } else { none }
 
   """
     <svg class="card" x="{area.corner.x}" y="{area.corner.y}" width="{area.width}"
-     height="{area.height}" viewBox="-1 -1 {width + 2} {height + 2}">
+     height="{area.height}" viewBox="-1 -1 {width + 2} {height + 2}" overflow="{overflow}">
     <rect width="{width}" height="{height}" rx="12" fill="{theme.sky}" stroke="{theme.frame}"/>
     {ink.badge(Spot(27, 27), index, theme)}
     {draw_heading(pattern, width, theme)}
     {ink.group("lines", Pen { color: theme.accent(index), width: "2" }, ink.stick_figure(stars, pattern.lines))}
     {marks}</svg>\n
     """
+}
+
+// Returns the zoom that makes up for shrinking a view of this size to fit the area.
+fn undo_shrinking(width: Int, height: Int, area: Area) -> Zoom {
+  one: Zoom = 1
+  max((one * width).div(area.width, :half_even), (one * height).div(area.height, :half_even))
 }
 
 // A span fits above the stars too, so that they're as large as on any other card.

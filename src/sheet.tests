@@ -81,6 +81,29 @@ test "an atlas card is refused only if its drawing's would be, or two bright dot
   }
 }
 
+test "a small card with a legend is also refused if two of its enlarged dots would overlap" {
+  // The card draws these at a tenth of their size, and its marks at 1.48 times theirs.
+  (first, second, least) = each(
+    (Brightness.bright, Brightness.bright, 148),
+    (Brightness.bright, Brightness.dim, 104),
+    (Brightness.middling, Brightness.middling, 119),
+    (Brightness.dim, Brightness.dim, 91),
+  )
+  gap = each(least - 1, least)
+  pattern = from_atlas(shape("Double", [(0, 0), (gap, 0), (3050, 0)]), [first, second, :bright])
+  if gap < least {
+    expect draw_card(pattern, 0, card_area(0, 9), :distinct, :night) fails Blurred { .. }
+  } else {
+    _ = draw_card(pattern, 0, card_area(0, 9), :distinct, :night)
+  }
+}
+
+test "on a sheet with no legend, a small card's marks shrink with it" {
+  card = draw_card(kite(), 0, card_area(0, each(7, 9, 41)), :subtle, :night).text()
+  expect card.count(`r="5"`) == 2 and card.count(`r="3.6"`) == 2 and not card.contains("overflow")
+  expect card.count("l3 8 8 3-8 3-3 8-3-8-8-3 8-3z") == 2
+}
+
 test "a card keeps the pattern's shape, the right way up" {
   area = Area { corner: Point(10, 10), width: 100, height: 100 }
   expect fit(points([(0, 0), (2, 0), (0, 1)]), area) == [Spot(10, 85), Spot(110, 85), Spot(10, 35)]
