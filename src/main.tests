@@ -187,6 +187,12 @@ const printed: List<Printed> = [
     digest: "d442fc1baad2d73f",
   },
   Printed {
+    arguments: "--seed 224",
+    hid: "Seed 224: hid 3 patterns and 6 decoys among 85 stars.",
+    removed: "2 stars",
+    digest: "f3593a33d234ab99",
+  },
+  Printed {
     arguments: "--seed 276 --stars 3 --invent 2 --miss 60 --field 0",
     hid: "Seed 276: hid 2 patterns and 4 decoys among 18 stars.",
     digest: "cd5722eb38b9697e",
