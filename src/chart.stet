@@ -1,6 +1,7 @@
 // Draws the round star chart, with or without its solution.
 import markup
 import random
+import ./exact { between }
 import ./ink { Dots, Pen, Spot, Theme }
 import ./magnitude { Brightness }
 import ./pattern { Pattern }
@@ -89,19 +90,15 @@ fn draw_dial(theme: Theme) -> Html {
 }
 
 fn draw_solution(puzzle: Puzzle, theme: Theme) -> List<Html> {
-  var decoys = List<Html>(), answers = List<Html>(), badges = List<Html>()
-  var taken = copy puzzle.stars
+  var decoys = List<Html>(), answers = List<Html>()
   for index, hidden in puzzle.sky.hidden {
     color = theme.accent(index)
     for decoy in hidden.decoys { decoys.push(draw_decoy(decoy, hidden, color)) }
     answers.push(draw_answer(hidden, color))
-
-    spot = badge_spot(hidden, taken)
-    taken.push(spot)
-    badges.push(ink.badge(on_page(spot), index, theme))
   }
 
-  decoys + answers + badges
+  spots = badge_spots(puzzle)
+  decoys + answers + List.filled_by(spots.size, i => ink.badge(on_page(spots[i]), i, theme))
 }
 
 fn draw_answer(hidden: Hidden, color: Str) -> Html {
@@ -110,10 +107,14 @@ fn draw_answer(hidden: Hidden, color: Str) -> Html {
   ink.group("answer", Pen { color, width: "2.5" }, marks)
 }
 
+fn empty_place(decoy: Decoy, pattern: Pattern) -> Point {
+  decoy.figure.pose.place(pattern.stars[decoy.stray])
+}
+
 // A small ring marks the empty place, on a line from the stray star.
 fn draw_decoy(decoy: Decoy, hidden: Hidden, color: Str) -> Html {
   stars = decoy.figure.stars.map(on_page)
-  place = on_page(decoy.figure.pose.place(hidden.pattern.stars[decoy.stray]))
+  place = on_page(empty_place(decoy, hidden.pattern))
   marks = ink.stick_figure(stars, hidden.pattern.lines)
     + hidden.pattern.lone_stars().map(i => dotted_ring(stars[i], color))
   Html.join([
@@ -125,6 +126,27 @@ fn draw_decoy(decoy: Decoy, hidden: Hidden, color: Str) -> Html {
 // It clears a bright star's points, and has room for 16 dots with no seam.
 fn dotted_ring(star: Spot, color: Str) -> Html {
   ink.group("lone", Pen { color, width: "2", dashes: "0.5 5" }, [ink.ring(star, 14)])
+}
+
+// Returns where each answer's number goes.
+fn badge_spots(puzzle: Puzzle) -> List<Point> {
+  // No number hides any part of a small ring. A badge's radius is 13, and a ring's ink reaches 5.5.
+  claim result.size == puzzle.sky.hidden.size and every spot in result {
+    every hidden in puzzle.sky.hidden {
+      every decoy in hidden.decoys {
+        not between(empty_place(decoy, hidden.pattern), spot).is_at_most(19)
+      }
+    }
+  }
+
+  var spots = List<Point>(), taken = copy puzzle.stars
+  for hidden in puzzle.sky.hidden {
+    spot = badge_spot(hidden, taken)
+    spots.push(spot)
+    taken.push(spot)
+  }
+
+  spots
 }
 
 // Returns the clearest spot that's just beyond one of the answer's anchors. None of the answer's

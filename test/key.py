@@ -30,3 +30,9 @@ def check_numbers(key, rings):
 # In these, the spot that's clearest of stars is a decoy's empty place.
 for seed in 224, 457, 699, 741:
     check_numbers(key_for(f"--seed {seed}"), rings=6)
+
+# The more decoys there are, the more of an answer's clear spots they take.
+for seed in range(30):
+    mirror = "--mirror" * (seed % 2)
+    order = f"--seed {seed} --invent 4 --stars 7 --decoys 8 --tolerance 1 --miss {16 + seed} {mirror}"
+    check_numbers(key_for(order), rings=32)
