@@ -10,7 +10,7 @@
 4. Breaking up an accidental copy never takes a star from a real answer.
 5. The sky and the key show the same stars, and the sky doesn't give the answers away.
 6. The same seed and options make the same puzzle, and a seed still makes the sky that it always has, unless a decoy in that sky broke rule 3, or nearly did.
-7. The key marks every star of every decoy, and never draws a decoy as it does an answer.
+7. The key marks every star of every decoy, and never draws a decoy as it does an answer. No number hides any part of the ring at a decoy's empty place.
 8. Every pattern that I supply is pictured as I drew it, on a card that I can see.
 9. An atlas star looks the same on its card, in its answer and in every decoy, even as the stray, so brightness never tells an answer from a decoy.
 10. A real constellation has the shape that I see overhead, never mirrored.
@@ -31,6 +31,7 @@
 - A decoy's stray star is off by between one and about one and a half times `--miss`. Its empty place may be outside the sky, but is always on the page and clear of the cards.
 - Both pictures have a card for each pattern: the file's, in its order, and then the invented ones. The cards are on the page, clear of each other, the chart and the notes.
 - In the key, an answer is solid and a decoy is dotted, each in its own card's color. There are six colors, so the seventh pattern has the first one's.
+- In the key, an answer's number is just beyond one of its anchors. If decoys' empty places are in the way at both, it's beside any of the answer's stars, and only farther out if there's no room there either.
 - In the key, a decoy's star that's on none of its pattern's lines has a dotted ring in the pattern's color, and so does such a stray star, where it really is. A star is on a line if the pen joins it to another, and not if a line merely passes over it. The ring is a little wider than an answer's. Only a key with such a ring has the note about it, which comes last.
 - A decoy is passed over if resizing the pattern, or laying it on another way, would hide its miss. So a star that's far from all the others may never be the stray.
 - Answers try to keep away from each other, so they're a little likelier than decoys to be near the edge or in an open patch.

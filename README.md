@@ -57,6 +57,7 @@ The card shows the pattern as you see it overhead, with north up and east left, 
 - A card's stars are laid out exactly to scale, and the same way up as the pattern (src/sheet.stet).
 - An atlas pattern's marks follow its magnitudes, by the rule above. A tie for the two brightest goes to the star that's named first (src/magnitude.stet). That each star gets its own magnitude from the file is only tested.
 - An atlas star has its own mark in its answer and in every decoy, even as the stray (src/chart.stet). That its card has the same mark is only tested.
+- No answer's number is within 19 units of a decoy's empty place, which is room for both marks (src/chart.stet). That a number stays beside its answer is only tested.
 - The way that a star is drawn doesn't tell an answer from a decoy (src/chart.stet). Both have the same marks: by magnitude for an atlas pattern, or else bright for the two farthest stars. Any other star that isn't bright gets its size from its place, whatever it belongs to. The rest of the sky's page doesn't depend on where any star is (src/sheet.stet). A figure's place can still be a slight hint, since answers try to keep away from each other.
 
 **Checked on every run,** before anything is drawn, by a check that's proved to pass only if these hold (src/puzzle.stet). They're about the puzzle in memory, and not the saved pictures.
@@ -73,6 +74,7 @@ The card shows the pattern as you see it overhead, with north up and east left, 
 **Only tested:**
 - That the pictures show the puzzle. test/solve.py solves saved skies by a different method, from the cards and the chart alone, and compares what it finds with the key. It also checks the decoys, the bright stars, the badges, the ruler, the theme and the numbers that the sheet states.
 - That the key marks every star of every decoy, and draws answers solid and decoys dotted, each in its card's color (test/solve.py).
+- That every small ring in the key is clear of the numbers (test/key.py).
 - That both pictures' cards have the file's names, shapes and lines, in its order, and are on the page with nothing over them (test/cards.py).
 - That an atlas pattern has its real shape and span, is never mirrored, and is hidden just as its `x,y` drawing is. test/atlas.py flattens patterns by another method, across 0h and around both poles too, and compares the two puzzles. It also checks every star's mark, and its size on the page among up to 41 cards, and that the spans and the legend are clear of everything else.
 - That a seed repeats its puzzle, and that figures come at all angles and sizes.

@@ -1,5 +1,6 @@
 // Draws the round star chart, with or without its solution.
 import markup
+import math { tau }
 import random
 import ./exact { between }
 import ./ink { Dots, Pen, Spot, Theme }
@@ -16,6 +17,11 @@ const rim = sky_radius + 22
 
 // One field star in this many is as bright as an anchor.
 const bright_odds = 10
+
+// An answer's number is this far from one of its stars, and more than `ring_room` from any empty
+// place. That's enough even for three digits, which are wider than their badge.
+const badge_distance = 31.0
+const ring_room = 23
 
 pub type View = sky | key
 
@@ -139,9 +145,13 @@ fn badge_spots(puzzle: Puzzle) -> List<Point> {
     }
   }
 
+  places = puzzle.sky.hidden.flat_map(hidden => {
+    hidden.decoys.map(decoy => empty_place(decoy, hidden.pattern))
+  })
+
   var spots = List<Point>(), taken = copy puzzle.stars
   for hidden in puzzle.sky.hidden {
-    spot = badge_spot(hidden, taken)
+    spot = badge_spot(hidden, taken, places)
     spots.push(spot)
     taken.push(spot)
   }
@@ -149,20 +159,35 @@ fn badge_spots(puzzle: Puzzle) -> List<Point> {
   spots
 }
 
-// Returns the clearest spot that's just beyond one of the answer's anchors. None of the answer's
-// own lines can be there.
-fn badge_spot(hidden: Hidden, taken: [Point]) -> Point {
+// Of the spots beside the answer that leave every empty place in view, returns the clearest.
+fn badge_spot(hidden: Hidden, taken: [Point], places: [Point]) -> Point {
+  claim every place in places { not between(place, result).is_at_most(ring_room) }
+
+  var spots = beyond_anchors(hidden), distance = badge_distance
+  loop {
+    allowed = spots.filter(spot => spot.is_clear_of(places, ring_room))
+    if allowed.max_by(spot => spot.squared_clearance(taken)) is some(best) { return best }
+
+    // Empty places have all of those, so look around each star, and farther out each time.
+    steps = List.filled_by(24, i => Point.polar(distance, F64(i) * tau / 24.0))
+    spots = hidden.answer.stars.flat_map(star => steps.map(step => star.plus(step)))
+    distance += 3.0
+  }
+}
+
+// None of the answer's own lines can be at these spots.
+fn beyond_anchors(hidden: Hidden) -> List<Point> {
   head = hidden.answer.stars[hidden.pattern.head]
   tail = hidden.answer.stars[hidden.pattern.tail]
   var spots = List<Point>()
   for (anchor, other) in [(head, tail), (tail, head)] {
     outward = F64(anchor.y - other.y).atan2(F64(anchor.x - other.x))
     for swing in [0.0, -0.6, 0.6, -1.2, 1.2] {
-      spots.push(anchor.plus(Point.polar(31.0, outward + swing)))
+      spots.push(anchor.plus(Point.polar(badge_distance, outward + swing)))
     }
   }
 
-  spots.max_by(spot => spot.squared_clearance(taken)) else panic("there are ten spots")
+  spots
 }
 
 // The puzzles have the same stars, the same field and the same marked stars, and both or neither
