@@ -116,6 +116,7 @@ test "a seed makes the puzzle that it always has" with scenarios {
 const pleiades = "Pleiades: 0,0 / -3.6,-0.5 / 2.5,-1.5 / 5.7,0.1 / 3.7,2.6 / 5,3.7\n"
 const bull = "Bull and eye: 0,0 3,1 6,0 4,-3 / 8,4\n"
 const retraced_bull = "Bull and eye: 4,-3 / 0,0 3,1 6,0 4,-3 / 8,4 8,4\n"
+const retraced_cross = "Cross: 0,6 0,3 -4,2 0,3 4,4 0,3 0,-5 0,3 0,6\n"
 const northern: [u8] = embed "../patterns/northern.txt"
 const ring_note = "A dotted ring marks a decoy's star that is on no line."
 
@@ -140,6 +141,20 @@ test "the key rings each decoy's stars that are on no line, and says so" with sc
     expect count_dotted_rings(saved("out/key.svg")) == rings
     expect saved("out/key.svg").replace("&#39;", "'").contains(ring_note) == (rings > 0)
     expect count_dotted_rings(saved("out/sky.svg")) == 0
+  })
+}
+
+test "going back along a line makes the pictures that lifting the pen does" with scenarios {
+  with_tool(() => {
+    scenarios.write_file("back.txt", retraced_cross)
+    scenarios.write_file("lifted.txt", "Cross: 0,6 0,3 -4,2 / 0,3 4,4 / 0,3 0,-5")
+    for way in ["back", "lifted"] {
+      expect run_command("-o {way} --seed 1 --theme paper --decoys 4 {way}.txt").exit_code == 0
+    }
+
+    expect saved("back/key.svg").count("<line") == saved("lifted/key.svg").count("<line")
+    expect saved("back/key.svg") == saved("lifted/key.svg")
+    expect saved("back/sky.svg") == saved("lifted/sky.svg")
   })
 }
 
@@ -193,6 +208,12 @@ const printed: List<Printed> = [
     digest: "f3593a33d234ab99",
   },
   Printed {
+    arguments: "--seed 1 --theme paper --decoys 4 cross.txt",
+    hid: "Seed 1: hid 1 pattern and 4 decoys among 65 stars.",
+    removed: "1 star",
+    digest: "8c4e7ff47e9a34d9",
+  },
+  Printed {
     arguments: "--seed 276 --stars 3 --invent 2 --miss 60 --field 0",
     hid: "Seed 276: hid 2 patterns and 4 decoys among 18 stars.",
     digest: "cd5722eb38b9697e",
@@ -207,6 +228,7 @@ test "other orders make the skies that they always have, and print the same" wit
     scenarios.write_file("bull.txt", bull)
     scenarios.write_file("retraced.txt", retraced_bull)
     scenarios.write_file("northern.txt", northern)
+    scenarios.write_file("cross.txt", retraced_cross)
     stdout = """
       {order.hid}
       Removed {order.removed} to break up accidental copies.
