@@ -30,6 +30,13 @@ pub type Pattern {
   // The search divides by the size.
   claim @stars.size >= 3 and @stars[@head] != @stars[@tail]
 
+  // No two stars are joined twice, either way. One dotted line would fill the other's gaps.
+  claim every i, line in @lines {
+    every j in 0..i {
+      @lines[j] != line and @lines[j] != Line { from: line.to, to: line.from }
+    }
+  }
+
 pub spec fn is_farthest_pair(stars: [Point], head: Int, tail: Int) -> Bool {
   0 <= head < stars.size and 0 <= tail < stars.size and every a in stars {
     every b in stars {

@@ -4,9 +4,11 @@
 solve.py checks that they're the right marks, in the right places.
 """
 import os
+import random
 import subprocess
+from pathlib import Path
 
-from picture import center, marks, read_picture, rings_in
+from picture import center, lines_in, marks, read_picture, rings_in
 
 
 def key_for(arguments):
@@ -27,6 +29,43 @@ def check_numbers(key, rings):
             assert abs(center(ring) - center(disc)) > reach, f"a number hides {center(ring)}"
 
 
+def has_ink(line, ends, spot):
+    """Whether one of a dotted line's dots, with its round ends, covers the spot."""
+    start, end = ends
+    length = abs(end - start)
+    dot, gap = map(float, line.get("stroke-dasharray").split())
+    seen = (spot - start) / (end - start) * length
+    nearest = seen.real - (seen.real + float(line.get("stroke-dashoffset", 0))) % (dot + gap)
+    return any(
+        abs(seen - min(max(seen.real, first, 0), first + dot, length)) <= float(line.get("stroke-width")) / 2
+        for first in (nearest, nearest + dot + gap)
+        if -dot <= first <= length
+    )
+
+
+def check_gaps(key):
+    """Each of a decoy's lines is about as dotted among the others as it would be alone."""
+    for decoy in marks(key, "decoy"):
+        lines = list(zip(decoy.findall("{*}line"), lines_in(decoy)))
+        for line, (start, end) in lines:
+            spots = [start + (end - start) * step / 200 for step in range(200)]
+            gaps = [spot for spot in spots if not has_ink(line, (start, end), spot)]
+            filled = sum(any(has_ink(*other, spot) for other in lines) for spot in gaps) / len(gaps)
+
+            # Lines that meet or cross have to share a little.
+            assert filled <= 0.15, f"{filled:.0%} of the gaps from {start} to {end} are filled"
+
+
+def check_wandering_pen(stars, seed):
+    """The pen goes to each star, and on at random, so it often goes back."""
+    rng = random.Random(seed)
+    words = rng.sample(stars.split(), len(stars.split())) + rng.choices(stars.split(), k=6)
+    drawing = " ".join(word + " /" * (rng.random() < 0.15) for word in words)
+    print(drawing)
+    Path("p.txt").write_text(f"Any: {drawing}\n")
+    check_gaps(key_for(f"--seed {seed} --decoys 4 --field 0 {'--mirror' * (seed % 2)} p.txt"))
+
+
 # In these, the spot that's clearest of stars is a decoy's empty place.
 for seed in 224, 457, 699, 741:
     check_numbers(key_for(f"--seed {seed}"), rings=6)
@@ -36,3 +75,6 @@ for seed in range(30):
     mirror = "--mirror" * (seed % 2)
     order = f"--seed {seed} --invent 4 --stars 7 --decoys 8 --tolerance 1 --miss {16 + seed} {mirror}"
     check_numbers(key_for(order), rings=32)
+
+for seed in range(20):
+    check_wandering_pen("0,0 0,6 2,8 5,7 3,4", seed)
