@@ -51,7 +51,19 @@ pub fn Pattern.new(name: Str, stars: [Point], lines: [Line], atlas: Atlas? = non
 
   if stars.size < min_stars or Set.of(stars).size < stars.size { return none }
   (head, tail) = farthest_pair(stars)
-  Pattern { name, stars, lines, head, tail, atlas }
+  Pattern { name, stars, lines: without_repeats(lines), head, tail, atlas }
+}
+
+// Keeps the first line between each two stars.
+fn without_repeats(lines: [Line]) -> List<Line> {
+  var kept = List<Line>()
+  for line in lines {
+    if not kept.has(line) and not kept.has(Line { from: line.to, to: line.from }) {
+      kept.push(line)
+    }
+  }
+
+  kept
 }
 
 fn farthest_pair(stars: [Point]) -> (Size, Size) {

@@ -14,14 +14,14 @@ from picture import color_distance, labels_in, lines_in, marks, read_picture, si
 
 
 def read_drawings(path):
-    """Yields each pattern's name, stars and lines. As on the page, y grows downward."""
+    """Yields each pattern's name, stars and lines, with none twice. As on the page, y grows downward."""
     for row in Path(path).read_text(encoding="utf-8").splitlines():
         if row and not row.startswith("#"):
             name, _, drawing = row.rpartition(":")
             strokes = [list(map(read_star, stroke.split())) for stroke in drawing.split("/")]
             stars = list(dict.fromkeys(star for stroke in strokes for star in stroke))
             lines = [(a, b) for stroke in strokes for a, b in zip(stroke, stroke[1:]) if a != b]
-            yield name, stars, lines
+            yield name, stars, [line for i, line in enumerate(lines) if set(line) not in map(set, lines[:i])]
 
 
 def read_star(word):
