@@ -78,3 +78,9 @@ for seed in range(30):
 
 for seed in range(20):
     check_wandering_pen("0,0 0,6 2,8 5,7 3,4", seed)
+
+# Where stars are in a row, or very nearly, the pen can go back along a line to a different star.
+Path("p.txt").write_text("Cross: 0,6 0,-5 0,3 -4,2 0,3 4,4\n")
+check_gaps(key_for("--seed 1 --theme paper --decoys 4 p.txt"))
+for seed in range(20):
+    check_wandering_pen("0,0 2,1 6,3.02 10,5 3,6", seed)
