@@ -31,7 +31,7 @@
 - A decoy's stray star is off by between one and about one and a half times `--miss`. Its empty place may be outside the sky, but is always on the page and clear of the cards.
 - Both pictures have a card for each pattern: the file's, in its order, and then the invented ones. The cards are on the page, clear of each other, the chart and the notes.
 - In the key, an answer is solid and a decoy is dotted, each in its own card's color. There are six colors, so the seventh pattern has the first one's.
-- Two stars that the pen joins again, in either direction, have one line, on the card and in the key.
+- Two stars that the pen joins again, in either direction, have one line, on the card and in the key. Where a decoy's lines run along each other, as when the pen goes partway back, their dots are in step, so the gaps stay open.
 - In the key, an answer's number is just beyond one of its anchors. If decoys' empty places are in the way at both, it's beside any of the answer's stars, and only farther out if there's no room there either.
 - In the key, a decoy's star that's on none of its pattern's lines has a dotted ring in the pattern's color, and so does such a stray star, where it really is. A star is on a line if the pen joins it to another, and not if a line merely passes over it. The ring is a little wider than an answer's. Only a key with such a ring has the note about it, which comes last.
 - A decoy is passed over if resizing the pattern, or laying it on another way, would hide its miss. So a star that's far from all the others may never be the stray.

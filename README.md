@@ -17,7 +17,7 @@ To supply patterns, write one on each line of a file, as a name and the `x,y` of
     Kite: 0,0 2,3 0,4 -1,3 0,0
     Cross: 0,6 0,3 0,-5 / -4,2 0,3 4,4
 
-Lines join the stars in order, and a slash lifts the pen. Name a star again to go back to it. A star may be on no line, and the key then gives it a dotted ring in each decoy.
+Lines join the stars in order, and a slash lifts the pen. Name a star again to go back to it. Two stars that are joined again still have just one line. A star may be on no line, and the key then gives it a dotted ring in each decoy.
 
 The key has six colors. From the seventh pattern on they repeat, and only their shapes tell those patterns' decoys apart.
 
@@ -54,6 +54,7 @@ The card shows the pattern as you see it overhead, with north up and east left, 
 - Breaking up accidental copies only removes field stars, and leaves no copy but the answers. Filling the field changes no answer or decoy (src/sky.stet, src/maker.stet).
 - A finished puzzle has the numbers of decoys and field stars that you asked for, and is checked by your sizes, tolerance, `--miss` and `--mirror`. If the order is refused, nothing is saved (src/maker.stet, src/main.stet). It's only tested that an order ever succeeds, that `--invent` and `--stars` are obeyed, and that `--mirror` flips anything.
 - Every pattern that's read from your file is hidden, or just those that `--pick` names. They come first, unchanged and in the file's order. An unknown name is refused (src/main.stet). That every line is read, and read as you drew it, is only tested.
+- No pattern has two lines between the same two stars (src/pattern.stet). That it keeps one is only tested.
 - A card's stars are laid out exactly to scale, and the same way up as the pattern (src/sheet.stet).
 - An atlas pattern's marks follow its magnitudes, by the rule above. A tie for the two brightest goes to the star that's named first (src/magnitude.stet). That each star gets its own magnitude from the file is only tested.
 - An atlas star has its own mark in its answer and in every decoy, even as the stray (src/chart.stet). That its card has the same mark is only tested.
@@ -74,7 +75,7 @@ The card shows the pattern as you see it overhead, with north up and east left, 
 **Only tested:**
 - That the pictures show the puzzle. test/solve.py solves saved skies by a different method, from the cards and the chart alone, and compares what it finds with the key. It also checks the decoys, the bright stars, the badges, the ruler, the theme and the numbers that the sheet states.
 - That the key marks every star of every decoy, and draws answers solid and decoys dotted, each in its card's color (test/solve.py).
-- That every small ring in the key is clear of the numbers (test/key.py).
+- That every small ring in the key is clear of the numbers, and that a decoy's lines keep their gaps wherever the pen goes back (test/key.py).
 - That both pictures' cards have the file's names, shapes and lines, in its order, and are on the page with nothing over them (test/cards.py).
 - That an atlas pattern has its real shape and span, is never mirrored, and is hidden just as its `x,y` drawing is. test/atlas.py flattens patterns by another method, across 0h and around both poles too, and compares the two puzzles. It also checks every star's mark, and its size on the page among up to 41 cards, and that the spans and the legend are clear of everything else.
 - That a seed repeats its puzzle, and that figures come at all angles and sizes.

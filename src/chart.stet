@@ -2,6 +2,7 @@
 import markup
 import math { tau }
 import random
+import ./dotted
 import ./exact { between }
 import ./ink { Dots, Pen, Spot, Theme }
 import ./magnitude { Brightness }
@@ -121,10 +122,14 @@ fn empty_place(decoy: Decoy, pattern: Pattern) -> Point {
 fn draw_decoy(decoy: Decoy, hidden: Hidden, color: Str) -> Html {
   stars = decoy.figure.stars.map(on_page)
   place = on_page(empty_place(decoy, hidden.pattern))
-  marks = ink.stick_figure(stars, hidden.pattern.lines)
-    + hidden.pattern.lone_stars().map(i => dotted_ring(stars[i], color))
+  lines = hidden.pattern.lines
+  offsets = dotted.offsets(decoy.figure.stars, lines)
+  marks = List.filled_by(
+    lines.size,
+    i => ink.line(stars[lines[i].from], stars[lines[i].to], offsets[i]),
+  ) + hidden.pattern.lone_stars().map(i => dotted_ring(stars[i], color))
   Html.join([
-    ink.group("decoy", Pen { color, dashes: "2 5" }, marks),
+    ink.group("decoy", dotted.pen(color), marks),
     ink.group("miss", Pen { color }, [ink.line(stars[decoy.stray], place), ink.ring(place, 5)]),
   ])
 }

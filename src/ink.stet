@@ -118,9 +118,11 @@ pub fn ring(at: Spot, radius: Int) -> Html {
     """
 }
 
-pub fn line(from: Spot, to: Spot) -> Html {
+// A dotted line starts `offset` into its dots.
+pub fn line(from: Spot, to: Spot, offset: Coordinate = 0) -> Html {
+  shift: Text? = if offset == 0 { none } else { number(offset) }
   """
-    <line x1="{number(from.x)}" y1="{number(from.y)}" x2="{number(to.x)}" y2="{number(to.y)}"/>\n
+    <line x1="{number(from.x)}" y1="{number(from.y)}" x2="{number(to.x)}" y2="{number(to.y)}" stroke-dashoffset="{shift}"/>\n
     """
 }
 
