@@ -1,7 +1,7 @@
 # Notes
 
 ## Open questions
-- **Should `--mirror` flip real constellations too?** It was asked for every answer and decoy, but rule 10 says that a real constellation is never mirrored, and the request didn't lift that. So an atlas pattern's answer and decoys stay as they are overhead, and only `x,y` and invented patterns are flipped. Those include the sketches in patterns/northern.txt, since nothing says that an `x,y` drawing is real. The note still says "it may be mirrored", even if every pattern on the sheet is from an atlas.
+None.
 
 ## Rules that must always hold
 1. Every pattern, exactly as its card draws it, is really in the sky, at one of the stated sizes, where the key shows it. Only with `--mirror` may it be flipped over.
@@ -57,4 +57,4 @@
 - A mirror image of any pattern is a copy, even of one from an atlas, since the sheet says that it may be. So one that turns up by chance is broken up, and a decoy has to miss its pattern's mirror image too.
 - Two supplied patterns that are mirror images of each other are refused, as two that are alike are. A pattern that's its own mirror image appears once.
 - The cards are those that the seed makes without `--mirror`, except that an invented shape is passed over if it's too like another pattern's mirror image. The sky is a different one.
-- In the sky's first note, "but it is never mirrored." becomes "and it may be mirrored." The key and the printed lines don't say which figures are flipped.
+- In the sky's first note, "but it is never mirrored." becomes "and it may be mirrored," even if every pattern is from an atlas and so none is flipped. The key and the printed lines don't say which figures are flipped.
