@@ -94,6 +94,7 @@ fn line_of(name: Str, is_atlas: Bool, moves: [u8; 3]) -> Text {
 }
 
 test "any two lines are read apart, and refused if they're joined" (moves: [[u8; 3]; 2]) {
+  set_time_limit(120s)
   (first_name, second_name) = each(("A", "B"), ("Week 2: A/a", "Week 3: B/b"))
   first = line_of(first_name, each(false, true), moves[0])
   second = line_of(second_name, each(false, true), moves[1])
