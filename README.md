@@ -77,7 +77,7 @@ The card shows the pattern as you see it overhead, with north up and east left, 
 - That the key marks every star of every decoy, and draws answers solid and decoys dotted, each in its card's color (test/solve.py).
 - That every small ring in the key is clear of the numbers, and that a decoy's lines keep their gaps wherever the pen goes back (test/key.py).
 - That both pictures' cards have the file's names, shapes and lines, in its order, and are on the page with nothing over them (test/cards.py).
-- That an atlas pattern has its real shape and span, is never mirrored, and is hidden just as its `x,y` drawing is. test/atlas.py flattens patterns by another method, across 0h and around both poles too, and compares the two puzzles. It also checks every star's mark, and its size on the page among up to 41 cards, and that the spans and the legend are clear of everything else.
+- That an atlas pattern has its real shape and span, is never mirrored, and is hidden just as its `x,y` drawing is. test/atlas.py flattens patterns by another method, across 0h and around both poles too, and compares the two puzzles. It also checks every star's mark, and its size on the page among up to 41 cards, and that the spans and the legend are clear of everything else. On a small card, though, the tip of a bright mark may touch the span.
 - That a seed repeats its puzzle, and that figures come at all angles and sizes.
 - That `--mirror` flips each answer and decoy about half the time, whatever the others do, and flips no card. test/solve.py solves mirrored skies too.
 - Reading options and patterns, inventing patterns, and fitting names on cards.
