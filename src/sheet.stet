@@ -1,9 +1,9 @@
 // Lays out a whole page: the chart, with the patterns and the instructions alongside.
 import markup
+import ./cards { panel }
 import ./chart { View }
-import ./ink { Dots, Pen, Spot, Theme, Zoom, label, whole }
+import ./ink { Pen, Spot, Theme, label }
 import ./magnitude { Brightness, bright_limit, middling_limit, modest_limit }
-import ./pattern { Pattern }
 import ./point { Point }
 import ./puzzle { Puzzle }
 import ./rules { Rules }
@@ -11,25 +11,6 @@ import ./sky { Hidden }
 
 // The page has the shape of an A4 sheet on its side.
 const page = Point(1700, 1200)
-
-data Area { corner: Point, width: Int, height: Int }
-
-const panel = Area { corner: Point(1160, 135), width: 500, height: 810 }
-const card_gap = 12
-
-// A card with a shorter side than this is shrunk.
-const roomy_side = 220
-
-// The room below a card's stars, which is its narrowest margin.
-const card_foot = 24
-
-// A star that's lost under another would have the reader looking for the wrong pattern.
-type CardStars = List<(Spot, Brightness)>
-  where ink.are_apart(it.map(star => star.0)),
-    ink.are_apart(it.filter(star => star.1 is :bright).map(star => star.0), ink.bright_gap)
-
-// This pattern's card is too small to show all of its stars.
-pub data Blurred { pattern: Text }
 
 pub fn svg(puzzle: Puzzle, view: View, seed: u64, theme: Theme) -> Text uses nothing {
   page_around(chart.draw(puzzle, view, theme), puzzle, view, seed, theme)
@@ -50,7 +31,7 @@ fn page_around(drawn_chart: Html, puzzle: Puzzle, view: View, seed: u64, theme: 
     {label("Sky no. {seed} · {puzzle.stars.size} stars", Spot(panel.corner.x, 108), 20, theme.faint)}
     {drawn_chart}
     {draw_ruler(puzzle.rules, theme)}
-    {draw_cards(puzzle.sky.hidden.map(hidden => hidden.pattern), chart.dots_for(puzzle), theme)}
+    {cards.draw(puzzle.sky.hidden.map(hidden => hidden.pattern), chart.dots_for(puzzle), theme)}
     {draw_footer(notes(puzzle, view), puzzle.uses_atlas(), theme)}
     </svg>\n
     """
@@ -165,107 +146,4 @@ fn draw_ruler(rules: Rules, theme: Theme) -> Html {
   }
 
   Html.join(parts)
-}
-
-fn draw_cards(patterns: [Pattern], dots: Dots, theme: Theme) -> List<Html> {
-  List.filled_by(
-    patterns.size,
-    i => draw_card(patterns[i], i, card_area(i, patterns.size), dots, theme),
-  )
-}
-
-fn card_area(index: Size, count: Size) -> Area {
-  var columns = 1
-  while count.ceil_div(columns) > columns * 3 / 2 + 2 { columns += 1 }
-  width = (panel.width + card_gap) / columns
-  height = panel.height / count.ceil_div(columns)
-  corner = panel.corner.plus(Point(index % columns * width, index / columns * height))
-  Area { corner, width: width - card_gap, height: height - card_gap }
-}
-
-// A card that's too small for its marks is drawn larger, and then shrunk as a whole.
-fn draw_card(pattern: Pattern, index: Size, area: Area, dots: Dots, theme: Theme) -> Html {
-  side = min(area.width, area.height)
-  width = area.width * max(side, roomy_side) / side
-  height = area.height * max(side, roomy_side) / side
-
-  // Where a dot gives a magnitude, it has to come out on the page at the size that the sky has.
-  is_enlarged = dots is :distinct and side < roomy_side
-  zoom: Zoom = if is_enlarged { undo_shrinking(width + 2, height + 2, area) } else { 1 }
-
-  inside = Area { corner: Point(26, 66), width: width - 52, height: height - 66 - card_foot }
-  stars = fit(pattern.stars, inside)
-  marked = List.filled_by(stars.size, i => (stars[i], pattern.mark(i) else :middling))
-  shown = CardStars.of(marked) else fail Blurred { pattern: pattern.name }
-  if ink.have_overlap(shown, dots, zoom) { fail Blurred { pattern: pattern.name } }
-  marks = shown.map(((spot, mark)) => ink.star(spot, mark, dots, theme, zoom))
-
-  // On the smallest cards, a bright star's points may reach into the gap between two cards.
-  overflow: Literal? = if ink.bright_reach(zoom) > whole(card_foot) { "visible" } else { none }
-
-  """
-    <svg class="card" x="{area.corner.x}" y="{area.corner.y}" width="{area.width}"
-     height="{area.height}" viewBox="-1 -1 {width + 2} {height + 2}" overflow="{overflow}">
-    <rect width="{width}" height="{height}" rx="12" fill="{theme.sky}" stroke="{theme.frame}"/>
-    {ink.badge(Spot(27, 27), index, theme)}
-    {draw_heading(pattern, width, theme)}
-    {ink.group("lines", Pen { color: theme.accent(index), width: "2" }, ink.stick_figure(stars, pattern.lines))}
-    {marks}</svg>\n
-    """
-}
-
-// Returns the zoom that makes up for shrinking a view of this size to fit the area.
-fn undo_shrinking(width: Int, height: Int, area: Area) -> Zoom {
-  one: Zoom = 1
-  max((one * width).div(area.width, :half_even), (one * height).div(area.height, :half_even))
-}
-
-// A span fits above the stars too, so that they're as large as on any other card.
-fn draw_heading(pattern: Pattern, width: Int, theme: Theme) -> List<Html> {
-  font_size = ink.font_size_to_fit(pattern.name, width - 60).clamp(1, 22)
-  atlas = pattern.atlas else return [label(pattern.name, Spot(49, 34), font_size, theme.text)]
-  [
-    label(pattern.name, Spot(49, 27), font_size, theme.text),
-    label("{atlas.span}° across", Spot(49, 49), 15, theme.faint),
-  ]
-}
-
-// The spots are the stars, moved and resized with no rounding at all. They're the same way up, as y
-// grows downward on a page.
-spec fn is_to_scale(spots: [Spot], stars: [Point], scale: Int) -> Bool {
-  scale > 0 and spots.size == stars.size and every i in 0..stars.size {
-    spots[i].x.units - spots[0].x.units == (stars[i].x - stars[0].x) * scale
-      and spots[0].y.units - spots[i].y.units == (stars[i].y - stars[0].y) * scale
-  }
-}
-
-// Scales a pattern's stars to fill the area.
-fn fit(stars: [Point], area: Area) -> List<Spot> {
-  // A reader has only the card, so it has to be the very shape that the sky was checked against.
-  claim any scale: Int { is_to_scale(result, stars, scale) }
-
-  var low = stars[0], high = stars[0]
-  for star in stars {
-    low = Point(min(low.x, star.x), min(low.y, star.y))
-    high = Point(max(high.x, star.x), max(high.y, star.y))
-  }
-
-  // Only the scale and the margins are rounded. A straight pattern may have no width or no height.
-  extent = high.minus(low)
-  scale = min(
-    whole(area.width).div(max(extent.x, 1), :down),
-    whole(area.height).div(max(extent.y, 1), :down),
-  )
-  if scale <= 0 {
-    panic("no pattern is over 10,000 across, so a card always has room")
-  }
-
-  left = whole(area.corner.x) + (whole(area.width) - scale * extent.x).div(2, :down)
-  top = whole(area.corner.y) + (whole(area.height) - scale * extent.y).div(2, :down)
-  spots = stars.map(star => {
-    Spot { x: left + scale * (star.x - low.x), y: top + scale * (high.y - star.y) }
-  })
-
-  prove is_to_scale(spots, stars, scale.units)
-  spots
 }
