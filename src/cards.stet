@@ -47,7 +47,7 @@ fn draw_card(pattern: Pattern, index: Size, area: Area, dots: Dots, theme: Theme
   height = area.height * max(side, roomy_side) / side
 
   // Where a dot gives a magnitude, it has to come out on the page at the size that the sky has.
-  is_enlarged = dots is :distinct and side < roomy_side
+  is_enlarged = dots.has_legend and side < roomy_side
   zoom: Zoom = if is_enlarged { undo_shrinking(width + 2, height + 2, area) } else { 1 }
 
   inside = Area { corner: Point(26, 66), width: width - 52, height: height - 66 - card_foot }

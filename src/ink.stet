@@ -42,8 +42,12 @@ pub fn Theme.accent(self, index: Size) -> Text {
   }
 }
 
-// Dots differ more on a sheet where they can stand for magnitudes.
-pub type Dots = subtle | distinct
+// A sheet draws all its stars with one set of dots. Where they can stand for magnitudes, they
+// differ more, and a legend explains them.
+pub table Dots | has_legend: Bool {
+  subtle       | false
+  distinct     | true
+}
 
 table radius(brightness: Brightness, dots: Dots) -> Coordinate {
   :dim      | :subtle   => 2.6

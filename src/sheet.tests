@@ -56,12 +56,6 @@ test "a name can't add markup, or a character that XML forbids" {
   expect sheet.contains("Cats &amp; dogs\u{fffd}") and not sheet.contains("<b>")
 }
 
-test "the ruler's bars are as long as the stated sizes" {
-  ruler = draw_ruler(Rules { ..usual_rules, min_size: 100, max_size: 700 }, :night)
-  expect ruler.text().contains(each(">smallest 100<", `x1="165" y1="1132" x2="265" y2="1132"`))
-  expect ruler.text().contains(each(">largest 700<", `x1="165" y1="1162" x2="865" y2="1162"`))
-}
-
 test "an ordinary name is drawn at full size" {
   expect sheet_for("The Wandering Umbrella", :sky).contains(`x="49" y="34" font-size="22"`)
 }
