@@ -1,7 +1,7 @@
 // Draws the cards that picture the patterns, in a panel beside the chart.
 import markup
+import ./blur { would_blur }
 import ./ink { Dots, Pen, Spot, Theme, Zoom, label, whole }
-import ./magnitude { Brightness }
 import ./pattern { Pattern }
 import ./point { Point }
 
@@ -15,11 +15,6 @@ const roomy_side = 220
 
 // The room below a card's stars, which is its narrowest margin.
 const card_foot = 24
-
-// A star that's lost under another would have the reader looking for the wrong pattern.
-type CardStars = List<(Spot, Brightness)>
-  where ink.are_apart(it.map(star => star.0)),
-    ink.are_apart(it.filter(star => star.1 is :bright).map(star => star.0), ink.bright_gap)
 
 // This pattern's card is too small to show all of its stars.
 pub data Blurred { pattern: Text }
@@ -53,9 +48,8 @@ fn draw_card(pattern: Pattern, index: Size, area: Area, dots: Dots, theme: Theme
   inside = Area { corner: Point(26, 66), width: width - 52, height: height - 66 - card_foot }
   stars = fit(pattern.stars, inside)
   marked = List.filled_by(stars.size, i => (stars[i], pattern.mark(i) else :middling))
-  shown = CardStars.of(marked) else fail Blurred { pattern: pattern.name }
-  if ink.have_overlap(shown, dots, zoom) { fail Blurred { pattern: pattern.name } }
-  marks = shown.map(((spot, mark)) => ink.star(spot, mark, dots, theme, zoom))
+  if would_blur(marked, dots, zoom) { fail Blurred { pattern: pattern.name } }
+  marks = marked.map(((spot, mark)) => ink.star(spot, mark, dots, theme, zoom))
 
   // On the smallest cards, a bright star's points may reach into the gap between two cards.
   overflow: Literal? = if ink.bright_reach(zoom) > whole(card_foot) { "visible" } else { none }

@@ -3,7 +3,6 @@ import markup
 import unicode
 import ./magnitude { Brightness }
 import ./pattern { Line }
-import ./point { Point }
 
 // A card's stars fall between whole units, and rounding them would change the pattern's shape.
 pub type Coordinate = Decimal(4)
@@ -66,40 +65,15 @@ fn zoomed(length: Coordinate, zoom: Zoom) -> Coordinate {
   length.mul(zoom, :half_even) else panic("a mark is far larger than the page")
 }
 
+pub fn dot_radius(brightness: Brightness, dots: Dots, zoom: Zoom) -> Coordinate {
+  zoomed(radius(brightness, dots), zoom)
+}
+
 // A bright star's points end this far from its center.
 pub fn bright_reach(zoom: Zoom) -> Coordinate { zoomed(11, zoom) }
 
-// At their usual size, stars that are farther apart than this don't touch, unless both are bright.
-const dot_gap = 9
-pub const bright_gap = 10
-
-fn Spot.in_units(self) -> Point { Point(@x.units, @y.units) }
-
-pub fn are_apart(stars: [Spot], gap: Int = dot_gap) -> Bool {
-  points = stars.map(star => star.in_units())
-  for i, point in points {
-    if not point.is_clear_of(points[..i], whole(gap).units) { return false }
-  }
-
-  true
-}
-
-expect are_apart([Spot(0, 0), Spot(50, 0), Spot(9, 1)])
-expect not are_apart([Spot(0, 0), Spot(50, 0), Spot(0, 9)])
-
-pub fn have_overlap(stars: [(Spot, Brightness)], dots: Dots, zoom: Zoom) -> Bool {
-  discs = stars.map(((spot, mark)) => (spot.in_units(), zoomed(radius(mark, dots), zoom).units))
-  for i, (center, size) in discs {
-    for (other, other_size) in discs[..i] {
-      if center.squared_distance(other) < (size + other_size).pow(2) { return true }
-    }
-  }
-
-  false
-}
-
 pub fn star(at: Spot, brightness: Brightness, dots: Dots, theme: Theme, zoom: Zoom = 1) -> Html {
-  size = number(zoomed(radius(brightness, dots), zoom))
+  size = number(dot_radius(brightness, dots, zoom))
   dot: Html = """
     <circle class="star" cx="{number(at.x)}" cy="{number(at.y)}" r="{size}" fill="{theme.star}"/>\n
     """
