@@ -10,14 +10,18 @@ pub data Area { corner: Point, width: Int, height: Int }
 pub const panel = Area { corner: Point(1160, 135), width: 500, height: 810 }
 const card_gap = 12
 
-// A card with a shorter side than this is shrunk.
+// This pattern's card is too small to show all of its stars.
+pub data Blurred { pattern: Text }
+
+// A card's heading and margins need this much room each way.
 const roomy_side = 220
 
 // The room below a card's stars, which is its narrowest margin.
 const card_foot = 24
 
-// This pattern's card is too small to show all of its stars.
-pub data Blurred { pattern: Text }
+// What a card is drawn on, in its own units, and the zoom for its stars' marks. A small card's
+// canvas is larger than its area, and the picture shrinks it as a whole.
+data Canvas { width: Int, height: Int, zoom: Zoom }
 
 pub fn draw(patterns: [Pattern], dots: Dots, theme: Theme) -> List<Html> {
   List.filled_by(
@@ -35,40 +39,55 @@ fn card_area(index: Size, count: Size) -> Area {
   Area { corner, width: width - card_gap, height: height - card_gap }
 }
 
-// A card that's too small for its marks is drawn larger, and then shrunk as a whole.
-fn draw_card(pattern: Pattern, index: Size, area: Area, dots: Dots, theme: Theme) -> Html {
+fn Canvas.new(area: Area, dots: Dots) -> Canvas {
   side = min(area.width, area.height)
-  width = area.width * max(side, roomy_side) / side
-  height = area.height * max(side, roomy_side) / side
+  if side >= roomy_side {
+    return Canvas { width: area.width, height: area.height, zoom: 1 }
+  }
 
-  // Where a dot gives a magnitude, it has to come out on the page at the size that the sky has.
-  is_enlarged = dots.has_legend and side < roomy_side
-  zoom: Zoom = if is_enlarged { undo_shrinking(width + 2, height + 2, area) } else { 1 }
+  width = area.width * roomy_side / side
+  height = area.height * roomy_side / side
 
-  inside = Area { corner: Point(26, 66), width: width - 52, height: height - 66 - card_foot }
-  stars = fit(pattern.stars, inside)
-  marked = List.filled_by(stars.size, i => (stars[i], pattern.mark(i) else :middling))
-  if would_blur(marked, dots, zoom) { fail Blurred { pattern: pattern.name } }
-  marks = marked.map(((spot, mark)) => ink.star(spot, mark, dots, theme, zoom))
-
-  // On the smallest cards, a bright star's points may reach into the gap between two cards.
-  overflow: Literal? = if ink.bright_reach(zoom) > whole(card_foot) { "visible" } else { none }
-
-  """
-    <svg class="card" x="{area.corner.x}" y="{area.corner.y}" width="{area.width}"
-     height="{area.height}" viewBox="-1 -1 {width + 2} {height + 2}" overflow="{overflow}">
-    <rect width="{width}" height="{height}" rx="12" fill="{theme.sky}" stroke="{theme.frame}"/>
-    {ink.badge(Spot(27, 27), index, theme)}
-    {draw_heading(pattern, width, theme)}
-    {ink.group("lines", Pen { color: theme.accent(index), width: "2" }, ink.stick_figure(stars, pattern.lines))}
-    {marks}</svg>\n
-    """
+  // A legend shows each mark at the sky's size, so then the marks mustn't shrink with the rest.
+  shrinking = max(ratio(framed(width), area.width), ratio(framed(height), area.height))
+  Canvas { width, height, zoom: if dots.has_legend { shrinking } else { 1 } }
 }
 
-// Returns the zoom that makes up for shrinking a view of this size to fit the area.
-fn undo_shrinking(width: Int, height: Int, area: Area) -> Zoom {
+// The view takes in one more unit on each side, for the card's frame.
+fn framed(length: Int) -> Int { length + 2 }
+
+fn ratio(length: Int, shown: Int) -> Zoom {
   one: Zoom = 1
-  max((one * width).div(area.width, :half_even), (one * height).div(area.height, :half_even))
+  (one * length).div(shown, :half_even)
+}
+
+fn Canvas.view_box(self) -> Text { "-1 -1 {framed(@width)} {framed(@height)}" }
+
+fn Canvas.room_for_stars(self) -> Area {
+  Area { corner: Point(26, 66), width: @width - 52, height: @height - 66 - card_foot }
+}
+
+// On the smallest cards, a bright star's points may reach into the gap between two cards.
+fn Canvas.overflow(self) -> Literal? {
+  if ink.bright_reach(@zoom) > whole(card_foot) { "visible" } else { none }
+}
+
+fn draw_card(pattern: Pattern, index: Size, area: Area, dots: Dots, theme: Theme) -> Html {
+  canvas = Canvas(area, dots)
+  spots = fit(pattern.stars, canvas.room_for_stars())
+  stars = List.filled_by(spots.size, i => (spots[i], pattern.mark(i) else :middling))
+  if would_blur(stars, dots, canvas.zoom) { fail Blurred { pattern: pattern.name } }
+
+  pen = Pen { color: theme.accent(index), width: "2" }
+  """
+    <svg class="card" x="{area.corner.x}" y="{area.corner.y}" width="{area.width}"
+     height="{area.height}" viewBox="{canvas.view_box()}" overflow="{canvas.overflow()}">
+    <rect width="{canvas.width}" height="{canvas.height}" rx="12" fill="{theme.sky}" stroke="{theme.frame}"/>
+    {ink.badge(Spot(27, 27), index, theme)}
+    {draw_heading(pattern, canvas.width, theme)}
+    {ink.group("lines", pen, ink.stick_figure(spots, pattern.lines))}
+    {stars.map(((spot, mark)) => ink.star(spot, mark, dots, theme, canvas.zoom))}</svg>\n
+    """
 }
 
 // A span fits above the stars too, so that they're as large as on any other card.
