@@ -1,10 +1,15 @@
 // These tests run the real main on a simulated machine.
 import codec
 import sha256
-import server/scenarios { CommandResult, check_concurrent, main_host, read_file, run_command }
+import server/scenarios { CommandResult, read_file, run_command }
 
-const kite = "Kite: 0,0 14,7 20,0 12,-5 0,0\n"
+pub const kite = "Kite: 0,0 14,7 20,0 12,-5 0,0\n"
 const hook = "Hook: 0,0 0,6 2,8 5,7 3,4\n"
+
+// Runs the scene on a machine that has the command, and these files.
+pub fn with_files(files: [(Str, [u8])], scene: fn()) {
+  scenarios.run(main, autostart: false, files: files, scene)
+}
 
 fn with_tool(scene: fn()) {
   twice = kite + "Another {kite}"
@@ -13,7 +18,6 @@ fn with_tool(scene: fn()) {
   slashed = hook + "A: 0,0/1,0/0,2 B: 0,0 1,0 0,3\n"
   files: List<(Str, [u8])> = [
     ("kite.txt", kite),
-    ("key.svg", kite),
     ("twice.txt", twice),
     ("short.txt", short),
     ("empty.txt", "# Nothing yet"),
@@ -26,10 +30,10 @@ fn with_tool(scene: fn()) {
     ("slashed.txt", slashed),
     ("twins.txt", "Twins: 0h,0d,1 0h,0.43d,1 1h20m,+1d,3\n"),
   ]
-  scenarios.run(main, autostart: false, files: files, scene)
+  with_files(files, scene)
 }
 
-fn saved(path: Str) -> Text { read_file(path) else panic("it wasn't saved") }
+pub fn saved(path: Str) -> Text { read_file(path) else panic("it wasn't saved") }
 
 fn stars_for(arguments: Str) -> List<Text> {
   expect run_command("-o out {arguments}").exit_code == 0
@@ -459,107 +463,5 @@ test "a double star is refused only if its card is too small to show both" with 
     expect outcome.exit_code == 1 and read_file("out/sky.svg") is none
     expect outcome.stderr.contains("two stars of Double would blur together on its card")
     expect run_command(order).exit_code == 0
-  })
-}
-
-test "the file of patterns is never overwritten" with scenarios {
-  with_tool(() => {
-    expect run_command("key.svg -o . --seed 1")
-      == CommandResult { exit_code: 2, stderr: "constellation: saving would overwrite key.svg\n" }
-    expect saved("key.svg") == kite
-  })
-}
-
-test "a folder that can't be made is reported" with scenarios {
-  with_tool(() => {
-    outcome = run_command("-o kite.txt --seed 1")
-    expect outcome.exit_code == 3 and outcome.stdout == ""
-  })
-}
-
-test "two runs that save in one folder leave a sky and a key that belong together" (
-  is_swapped: Bool,
-) with scenarios {
-  (first, second) = if is_swapped { (2, 1) } else { (1, 2) }
-  small = "kite.txt -o out --decoys 0 --field 0"
-  with_tool(() => check_concurrent("{small} --seed {first}", "{small} --seed {second}"))
-}
-
-test "a run that's cut short never leaves a sky with the wrong key" with scenarios {
-  small = "kite.txt --decoys 0 --field 0"
-  with_tool(() => {
-    for arguments in ["-o old --seed 1", "-o new --seed 2", "-o out --seed 1"] {
-      expect run_command("{small} {arguments}").exit_code == 0
-    }
-
-    outcome = simulate(() => run_command("{small} -o out --seed 2"))
-    sky = saved("out/sky.svg")
-    origin = if sky == saved("old/sky.svg") { "old" } else { "new" }
-    expect sky == saved("{origin}/sky.svg")
-
-    key = read_file("out/key.svg")
-    expect key is none or key == saved("{origin}/key.svg")
-    if outcome.exit_code == 0 { expect origin == "new" and key is not none }
-
-    // What it left behind doesn't stop the next run.
-    expect run_command("{small} -o out --seed 2").exit_code == 0
-    expect saved("out/key.svg") == saved("new/key.svg")
-  })
-}
-
-test "a refusal leaves an earlier sky and key as they were" with scenarios {
-  with_tool(() => {
-    expect run_command("kite.txt -o out --seed 1").exit_code == 0
-    earlier = (saved("out/sky.svg"), saved("out/key.svg"))
-    expect run_command("twice.txt -o out --seed 1").exit_code == 1
-    expect (saved("out/sky.svg"), saved("out/key.svg")) == earlier
-  })
-}
-
-test "a full disk leaves an earlier sky its key" with scenarios {
-  with_tool(() => {
-    expect run_command("kite.txt -o out --seed 1").exit_code == 0
-    earlier = (saved("out/sky.svg"), saved("out/key.svg"))
-    main_host().edit_disk(disk => { disk.free_bytes = 0 })
-    expect run_command("kite.txt -o out --seed 2").exit_code == 3
-    expect read_file("out/sky.svg") == earlier.0 and read_file("out/key.svg") == earlier.1
-  })
-}
-
-type DiskLimit = free_bytes(Int) | file_size(Int) | denied(Text)
-
-test "wherever the disk refuses a write, the folder is left with one whole puzzle" with scenarios {
-  limits = List.filled_by(50, i => DiskLimit.free_bytes(500 * i))
-    + List.filled_by(25, i => DiskLimit.file_size(500 * i))
-    + [DiskLimit.denied("out/sky.svg"), :denied("out/key.svg")]
-  limit = each(limits)
-  small = "kite.txt --decoys 0 --field 0"
-  with_tool(() => {
-    for arguments in ["-o old --seed 1", "-o new --seed 2", "-o out --seed 1"] {
-      expect run_command("{small} {arguments}").exit_code == 0
-    }
-
-    (sky_size, key_size) = (saved("new/sky.svg").size, saved("new/key.svg").size)
-    has_room = match limit {
-      :free_bytes(bytes) => bytes >= sky_size + key_size
-      :file_size(bytes) => bytes >= max(sky_size, key_size)
-      :denied(_) => false
-    }
-
-    main_host().edit_disk(disk => {
-      match limit {
-        :free_bytes(bytes) => disk.free_bytes = bytes
-        :file_size(bytes) => disk.max_file_size = bytes
-        :denied(path) => disk.denied = [path]
-      }
-    })
-
-    exit_code = run_command("{small} -o out --seed 2").exit_code
-    expect exit_code == 0 or (exit_code == 3 and not has_room)
-    origin = if exit_code == 0 { "new" } else { "old" }
-    expect read_file("out/key.svg") == saved("{origin}/key.svg")
-    expect read_file("out/sky.svg") == saved("{origin}/sky.svg")
-    paths = main_host().edit_disk(disk => disk.files.keys())
-    expect paths.count(path => path.starts_with("out/")) == 2
   })
 }
