@@ -4,7 +4,7 @@ import sha256
 import server/scenarios { CommandResult, read_file, run_command }
 
 pub const kite = "Kite: 0,0 14,7 20,0 12,-5 0,0\n"
-const hook = "Hook: 0,0 0,6 2,8 5,7 3,4\n"
+pub const hook = "Hook: 0,0 0,6 2,8 5,7 3,4\n"
 
 // Runs the scene on a machine that has the command, and these files.
 pub fn with_files(files: [(Str, [u8])], scene: fn()) {
@@ -12,25 +12,7 @@ pub fn with_files(files: [(Str, [u8])], scene: fn()) {
 }
 
 fn with_tool(scene: fn()) {
-  twice = kite + "Another {kite}"
-  short = kite + "Pair: 0,0 1,1"
-  joined = hook + "Belt: 5h,1d,2 6h,2d,2 7h,0d,2 Kite: 0,0 2,3 0,4 -1,3\n"
-  slashed = hook + "A: 0,0/1,0/0,2 B: 0,0 1,0 0,3\n"
-  files: List<(Str, [u8])> = [
-    ("kite.txt", kite),
-    ("twice.txt", twice),
-    ("short.txt", short),
-    ("empty.txt", "# Nothing yet"),
-    ("double.txt", "Double: 0,0 0,100 1.9,99 / 0,0 30,40"),
-    ("atlas.txt", atlas_file),
-    ("sixty.txt", "Kite: 0,0 2,3 0,4 -1,3 0,0\nSlip: 5h60m,+7d,1 6h30m,+2d,2 5h,-3d,3\n"),
-    ("variable.txt", "Slip: 6h,+7d,1 6h30m,+2d,2 5h,-3d,3 6h00m,7d,1.1\n"),
-    ("wide.txt", "Too Wide: 0h,0d,1 3h,+20d,2 6h01m,0d,3\n"),
-    ("joined.txt", joined),
-    ("slashed.txt", slashed),
-    ("twins.txt", "Twins: 0h,0d,1 0h,0.43d,1 1h20m,+1d,3\n"),
-  ]
-  with_files(files, scene)
+  with_files([("kite.txt", kite), ("atlas.txt", atlas_file)], scene)
 }
 
 pub fn saved(path: Str) -> Text { read_file(path) else panic("it wasn't saved") }
@@ -293,6 +275,7 @@ test "the help mentions --mirror" with scenarios {
 }
 
 const atlas_file: [u8] = embed "../patterns/atlas.txt"
+pub const atlas = atlas_file.utf8_lossy()
 
 // Returns the shipped file's lines for these patterns, in this order.
 fn atlas_lines(names: [Str]) -> Text {
@@ -312,7 +295,7 @@ data AtlasOrder {
 
 const atlas_orders: List<AtlasOrder> = [
   AtlasOrder {
-    file: atlas_file.utf8_lossy(),
+    file: atlas,
     arguments: "--theme paper --pick Leo --pick Orion --pick Cassiopeia --pick Leo",
     hid: "3 patterns and 6 decoys among 103 stars",
     removed: 0,
@@ -401,67 +384,5 @@ test "picking makes the puzzle that a file of just those lines does" with scenar
     pictures = (saved("out/sky.svg"), saved("out/key.svg"))
     expect run_command("{order} --pick Kite --pick Pleiades --pick Kite all.txt") == outcome
     expect (saved("out/sky.svg"), saved("out/key.svg")) == pictures
-  })
-}
-
-test "an unknown name gets all of the file's names, however many there are" with scenarios {
-  names = List.filled_by(500, i => "Constellation no. {i}")
-  with_tool(() => {
-    scenarios.write_file("p.txt", names.map(name => "{name}: 0,0 1,0 0,2").join("\n"))
-    outcome = run_command("-o out --pick Cygnus p.txt")
-    expect outcome.exit_code == 2
-    expect names.all(name => outcome.stderr.contains("\"{name}\""))
-  })
-}
-
-test "a refusal gives its reason, and saves nothing" with scenarios {
-  (arguments, exit_code, reason) = each(
-    ("missing.txt", 2, "missing.txt: no such file"),
-    ("short.txt", 2, "short.txt, line 2: a pattern needs at least three different stars"),
-    ("empty.txt", 2, "empty.txt has no patterns"),
-    ("--pick Kite", 2, "--pick needs a file of patterns"),
-    ("twice.txt --pick Kite --pick kite", 2, `"kite": the file has "Kite", "Another Kite"`),
-    ("twice.txt --pick Another", 2, `no pattern is named "Another"`),
-    ("short.txt --pick Kite", 2, "short.txt, line 2"),
-    ("atlas.txt --pick Cygnus", 2, "Lyra"),
-    ("sixty.txt --pick Kite", 2, "line 2: an angle's minutes have to be under 60"),
-    ("variable.txt", 2, "line 1: a star is named again with a different magnitude"),
-    ("wide.txt", 2, "line 1: the stars span more than 90.0 degrees"),
-    ("joined.txt", 2, "line 2: each pattern needs a line of its own"),
-    ("slashed.txt --field 0", 2, "line 2: each pattern needs a line of its own"),
-    ("--invent 0", 2, "there's nothing to hide"),
-    ("--mirror=yes", 2, "--mirror"),
-    ("--stars 2", 2, "--stars"),
-    ("--tolerance 0", 2, "--tolerance"),
-    ("--max-size 1001", 2, "--max-size"),
-    ("--min-size 320", 2, "--min-size has to be less than --max-size"),
-    ("--tolerance 6", 2, "--miss has to be at least 6 times --tolerance"),
-    ("--tolerance 1 --miss 15", 2, "--miss has to be at least {star_gap}"),
-    ("--stars 1000000", 1, "the sky can't hold that many stars"),
-    ("--invent 99999999999", 1, "the sky can't hold that many stars"),
-    ("--stars 3 --invent 500", 1, "of 500 shapes that differ and fit the sizes"),
-    ("--mirror --invent 100000", 1, "lower --invent"),
-    ("kite.txt --min-size 10 --max-size 20", 1, "found no place for Kite"),
-    ("kite.txt --miss 400", 1, "found no place for a decoy that clearly misses Kite"),
-    ("twice.txt", 1, "every place tried for Kite made an extra copy of Another Kite"),
-    ("--stars 3 --invent 1 --field 500", 1, "field stars fit without"),
-    ("atlas.txt --pick Orion --invent 8 --decoys 0 --field 0", 1, "Orion would blur"),
-    ("twins.txt --min-size 800 --max-size 900 --decoys 0 --field 0", 1, "Twins would blur"),
-  )
-  with_tool(() => {
-    outcome = run_command("-o out --seed 1 {arguments}")
-    expect outcome.exit_code == exit_code and outcome.stdout == ""
-    expect outcome.stderr.contains(reason)
-    expect read_file("out/sky.svg") is none and read_file("out/key.svg") is none
-  })
-}
-
-test "a double star is refused only if its card is too small to show both" with scenarios {
-  order = "double.txt -o out --seed 1 --min-size 500 --max-size 1000 --decoys 0 --field 0"
-  with_tool(() => {
-    outcome = run_command("{order} --invent 2")
-    expect outcome.exit_code == 1 and read_file("out/sky.svg") is none
-    expect outcome.stderr.contains("two stars of Double would blur together on its card")
-    expect run_command(order).exit_code == 0
   })
 }
