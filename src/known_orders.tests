@@ -122,6 +122,27 @@ test "a pattern's name may have a colon, and slashes" with scenarios {
   order.check_then((sky, _) => { expect sky.contains(">{name}<") })
 }
 
+test "a file may have a byte order mark, comments and Windows line ends" with scenarios {
+  KnownOrder {
+    patterns: "\u{feff}# Tonight\r\n\r\nKite: 0,0 2,3 0,4 -1,3 0,0\r\nHook: 0,0 0,6 2,8 5,7 3,4\r\n",
+    seed: 4,
+    options: "--decoys 1 --field 0",
+    folder: "club/night",
+    hid: "2 patterns and 2 decoys among 18 stars",
+    digest: "4d12eeb65742e2ad",
+  }.check()
+}
+
+test "two stars may be just over 9 apart on their card" with scenarios {
+  KnownOrder {
+    patterns: "Double: 0,0 100,0 50,30 52.1,30\n",
+    seed: 1,
+    options: "--min-size 900 --max-size 1000 --decoys 0 --field 0",
+    hid: "1 pattern and 0 decoys among 4 stars",
+    digest: "28c2b3003f87351e",
+  }.check()
+}
+
 const northern: [u8] = embed "../patterns/northern.txt"
 
 test "a drawing makes the puzzle that it always has" with scenarios {
@@ -248,7 +269,7 @@ test "hides atlas patterns, marks their stars and prints their spans" with scena
   })
 }
 
-test "Cassiopeia fits among nine cards, and Orion among eight" with scenarios {
+test "Cassiopeia fits among nine cards, and Orion among eight or eleven" with scenarios {
   order = each(
     KnownOrder {
       patterns: atlas,
@@ -265,6 +286,14 @@ test "Cassiopeia fits among nine cards, and Orion among eight" with scenarios {
       hid: "8 patterns and 0 decoys among 42 stars",
       spans: [("Orion", "18.6")],
       digest: "67da162ff6f76f02",
+    },
+    KnownOrder {
+      patterns: atlas_lines(["Orion"]),
+      seed: 1,
+      options: "--invent 10 --decoys 0 --field 0",
+      hid: "11 patterns and 0 decoys among 57 stars",
+      spans: [("Orion", "18.6")],
+      digest: "1b22bb7ab714c3d2",
     },
   )
   order.check()

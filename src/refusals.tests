@@ -61,6 +61,7 @@ test "a wrong file of patterns exits with 2, even if the wrong line isn't picked
       "--field 0",
       "line 2: each pattern needs a line of its own",
     ),
+    ("Belt: 1h,0d,1 2h,0d,1 1h,5d,1 Kite: 0,0 2,3 0,x\n", "", "two numbers"),
   )
   expect_refusal(2, reason, "p.txt {arguments}", patterns)
 }
@@ -100,6 +101,12 @@ test "a pattern that can't be hidden, or shown on its card, exits with 1" with s
     (kite, "--min-size 10 --max-size 20", "found no place for Kite"),
     (kite, "--miss 400", "found no place for a decoy that clearly misses Kite"),
     (two_kites, "", "every place tried for Kite made an extra copy of Another Kite"),
+    ("{kite}Part: 0,0 14,7 20,0\n", "", "extra copy of Part"),
+    (
+      "Double: 0,0 100,0 50,30 51.9,30\n",
+      "--min-size 900 --max-size 1000 --decoys 0 --field 0",
+      "Double would blur",
+    ),
     (atlas, "--pick Orion --invent 8 --decoys 0 --field 0", "Orion would blur"),
     (
       "Twins: 0h,0d,1 0h,0.43d,1 1h20m,+1d,3\n",

@@ -13,9 +13,11 @@ test "the file of patterns is never overwritten" with scenarios {
 }
 
 test "a folder that can't be made is reported" with scenarios {
-  with_kite(() => {
-    outcome = run_command("-o kite.txt --seed 1")
-    expect outcome.exit_code == 3 and outcome.stdout == ""
+  with_files([("taken", "This is a file.\n")], () => {
+    outcome = run_command("-o taken --seed 1 {each("", "--field 0")}")
+    expect outcome.exit_code == 3 and outcome.stdout == "" and outcome.stderr.contains("taken")
+    expect main_host().edit_disk(disk => disk.files.keys()) == ["taken"]
+    expect saved("taken") == "This is a file.\n"
   })
 }
 
