@@ -4,17 +4,15 @@
 It flattens them by the textbook's spherical trigonometry, where the program uses vectors. solve.py
 and cards.py check the puzzles of x,y drawings.
 """
-import os
 import random
 import re
-import subprocess
 from itertools import accumulate, combinations
 from math import acos, asin, atan2, cos, degrees, hypot, radians, sin, tau
-from pathlib import Path
 from typing import NamedTuple
 
 from layout import Box, box_around, box_of, boxes_in, check_layout, scale_of, view_of
-from picture import center, labels_in, lines_in, marks, read_picture, rings_in, stars_in
+from picture import center, labels_in, lines_in, marks, rings_in, stars_in
+from program import Refused, run, shipped_file
 
 
 class Pattern(NamedTuple):
@@ -70,14 +68,6 @@ def read_pattern(row):
     flat = " ".join(word if word == "/" else flatten(read_place(word), middle) for word in words)
     span = degrees(acos(min(cosine_between(*pair) for pair in combinations(stars, 2))))
     return Pattern(name, flat, f"{span:.1f}", radii_for(stars.values()))
-
-
-def run(rows, arguments):
-    """Returns the printed lines, the sky and the key."""
-    Path("p.txt").write_text("\n".join(rows))
-    command = [os.environ["PROGRAM"], "-o", "out", "p.txt", *arguments.split()]
-    printed = subprocess.check_output(command, text=True, stderr=subprocess.PIPE).splitlines()
-    return printed, read_picture("out/sky.svg"), read_picture("out/key.svg")
 
 
 def radii_in(element):
@@ -187,7 +177,7 @@ def would_overlap(plain, pattern):
 
 
 def run_as_drawings(patterns, arguments):
-    return run([f"{each.name}: {each.drawing}" for each in patterns], arguments)
+    return run(arguments, "\n".join(f"{each.name}: {each.drawing}" for each in patterns))
 
 
 def with_invented(patterns, cards):
@@ -195,9 +185,8 @@ def with_invented(patterns, cards):
 
 
 def check(rows, arguments):
-    print("checking", arguments, *rows, sep="\n  ", flush=True)
     patterns = list(map(read_pattern, rows))
-    printed, *pages = run(rows, arguments)
+    printed, *pages = run(arguments, "\n".join(rows))
     before, *plain_pages = run_as_drawings(patterns, arguments)
     spans = [f"{each.name} spans {each.span} degrees." for each in patterns if each.span]
     assert printed == before[:-1] + spans + before[-1:]
@@ -221,15 +210,16 @@ def check(rows, arguments):
 def check_or_refused(rows, arguments):
     """The order is refused just if two dots would overlap on a card. Returns whether it was met."""
     patterns = list(map(read_pattern, rows))
-    cards = marks(run_as_drawings(patterns, arguments)[1], "card")
+    cards = marks(run_as_drawings(patterns, arguments).sky, "card")
     if not any(map(would_overlap, cards, with_invented(patterns, cards))):
         check(rows, arguments)
         return True
 
     try:
-        run(rows, arguments)
-    except subprocess.CalledProcessError as refusal:
-        assert refusal.returncode == 1 and "would blur together" in refusal.stderr, refusal.stderr
+        run(arguments, "\n".join(rows))
+    except Refused as refusal:
+        exit_code, message = refusal.args
+        assert exit_code == 1 and "would blur together" in message, message
         return False
     raise AssertionError(f"two dots overlap: {arguments} {rows}")
 
@@ -258,7 +248,7 @@ def random_row(name, rng):
     return f"{name}: {' '.join(words)}"
 
 
-shipped = (Path(__file__).parent.parent / "patterns/atlas.txt").read_text().splitlines()[1:]
+shipped = shipped_file("atlas.txt").splitlines()[1:]
 assert len(shipped) == 8
 for row in shipped:
     check([row], "--seed 1")
@@ -268,7 +258,7 @@ check(shipped, "--seed 1 --max-size 700 --tolerance 1 --decoys 0 --field 0")
 check(shipped[2:3], "--seed 1 --min-size 996 --max-size 1000 --decoys 1 --field 0")
 
 # Among nine cards, Cassiopeia's dots come out on the page as they do in the sky.
-_, *pages = run(shipped[2:3], "--seed 1 --invent 8 --decoys 0 --field 0")
+_, *pages = run("--seed 1 --invent 8 --decoys 0 --field 0", shipped[2])
 for page in pages:
     card = marks(page, "card")[0]
     radii = [round(float(radius) * scale_of(card), 1) for radius in radii_in(card).values()]
@@ -302,7 +292,7 @@ def is_flipped(card, figure):
 flipped = set()
 for seed in range(20):
     rows = [shipped[0], shipped[7], "Hook: 0,0 0,6 2,8 5,7 3,4"]
-    _, _, key = run(rows, f"--seed {seed} --mirror --decoys 1")
+    key = run(f"--seed {seed} --mirror --decoys 1", "\n".join(rows)).key
     for card, *figures in zip(*(marks(key, kind) for kind in ("card", "answer", "decoy")), strict=True):
         flipped.update(labels_in(card)[1] for figure in figures if is_flipped(card, figure))
 assert flipped == {"Hook"}, flipped

@@ -4,18 +4,16 @@ that each card can be seen.
 
 solve.py goes on from there, and finds each card's pattern in the sky.
 """
-import os
 import random
-import subprocess
-from pathlib import Path
 
 from layout import box_around, box_of, boxes_in, check_layout, view_of
-from picture import color_distance, labels_in, lines_in, marks, read_picture, size_of, stars_in
+from picture import color_distance, labels_in, lines_in, marks, size_of, stars_in
+from program import run, shipped_file
 
 
-def read_drawings(path):
+def read_drawings(text):
     """Yields each pattern's name, stars and lines, with none twice. As on the page, y grows downward."""
-    for row in Path(path).read_text(encoding="utf-8").splitlines():
+    for row in text.splitlines():
         if row and not row.startswith("#"):
             name, _, drawing = row.rpartition(":")
             strokes = [list(map(read_star, stroke.split())) for stroke in drawing.split("/")]
@@ -69,12 +67,10 @@ def check_card(card):
     assert max(across, down) > 0.5, "the pattern is too small"
 
 
-def check(arguments, path=None, invented=0):
-    print("checking", arguments, path, flush=True)
-    drawings = list(read_drawings(path)) if path else []
-    operands = [path] if path else []
-    subprocess.run([os.environ["PROGRAM"], "-o", "out", *arguments.split(), *operands], check=True)
-    for page in read_picture("out/sky.svg"), read_picture("out/key.svg"):
+def check(arguments, text=None, invented=0):
+    drawings = list(read_drawings(text or ""))
+    made = run(arguments, text)
+    for page in made.sky, made.key:
         cards, count = marks(page, "card"), len(drawings) + invented
         assert len(cards) == count, f"there are {len(cards)} cards for {count} patterns"
         for card, drawing in zip(cards, drawings):
@@ -100,16 +96,17 @@ def random_drawing(rng):
     return " ".join(word + " /" * (rng.random() < lifts) for word in words)
 
 
-def write_random_file(path, count, rng):
+def random_file(count, rng):
     words = "Ursa minor BIG Boötes 北斗 M45 #7 Half-Moon St. Orion's <b> & A/B two: so,".split()
-    with open(path, "w", encoding="utf-8", newline=rng.choice(["\n", "\r\n", "\r"])) as file:
-        for number in rng.sample(range(100), count):
-            file.write(rng.choice(["", "", "\n", "# Old: 0,0 1,0 0,2\n", "# Notes\n" * 10_000]))
-            name = " ".join([str(number), *rng.sample(words, rng.randrange(8))])
-            file.write(f"{name}: {random_drawing(rng)}\n")
+    text, newline = "", rng.choice(["\n", "\r\n", "\r"])
+    for number in rng.sample(range(100), count):
+        text += rng.choice(["", "", "\n", "# Old: 0,0 1,0 0,2\n", "# Notes\n" * 10_000])
+        name = " ".join([str(number), *rng.sample(words, rng.randrange(8))])
+        text += f"{name}: {random_drawing(rng)}\n"
+    return text.replace("\n", newline)
 
 
-check("--seed 1", Path(__file__).parent.parent / "patterns/northern.txt")
+check("--seed 1", shipped_file("northern.txt"))
 check("--seed 5 --invent 6", invented=6)
 check("--seed 5", invented=3)
 
@@ -120,7 +117,7 @@ for count in [*range(1, 16), 19, 25, 33, 41]:
 
 for seed, count in enumerate([*range(1, 13)] * 2 + [20]):
     rng = random.Random(seed)
-    write_random_file("random.txt", count, rng)
+    text = random_file(count, rng)
     invented, theme = rng.choice([0, 0, 2]), rng.choice(["night", "paper"])
     roomy = f"--max-size 700 --tolerance 1 --decoys {int(count < 5)} --field 0"
-    check(f"--seed {seed} {roomy} --invent {invented} --theme {theme}", "random.txt", invented)
+    check(f"--seed {seed} {roomy} --invent {invented} --theme {theme}", text, invented)

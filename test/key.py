@@ -3,18 +3,10 @@
 
 solve.py checks that they're the right marks, in the right places.
 """
-import os
 import random
-import subprocess
-from pathlib import Path
 
-from picture import center, lines_in, marks, read_picture, rings_in
-
-
-def key_for(arguments):
-    print("checking", arguments, flush=True)
-    subprocess.run([os.environ["PROGRAM"], "-o", "out", *arguments.split()], check=True)
-    return read_picture("out/key.svg")
+from picture import center, lines_in, marks, rings_in
+from program import run
 
 
 def check_numbers(key, rings):
@@ -61,26 +53,24 @@ def check_wandering_pen(stars, seed):
     rng = random.Random(seed)
     words = rng.sample(stars.split(), len(stars.split())) + rng.choices(stars.split(), k=6)
     drawing = " ".join(word + " /" * (rng.random() < 0.15) for word in words)
-    print(drawing)
-    Path("p.txt").write_text(f"Any: {drawing}\n")
-    check_gaps(key_for(f"--seed {seed} --decoys 4 --field 0 {'--mirror' * (seed % 2)} p.txt"))
+    order = f"--seed {seed} --decoys 4 --field 0 {'--mirror' * (seed % 2)}"
+    check_gaps(run(order, f"Any: {drawing}\n").key)
 
 
 # In these, the spot that's clearest of stars is a decoy's empty place.
 for seed in 224, 457, 699, 741:
-    check_numbers(key_for(f"--seed {seed}"), rings=6)
+    check_numbers(run(f"--seed {seed}").key, rings=6)
 
 # The more decoys there are, the more of an answer's clear spots they take.
 for seed in range(30):
     mirror = "--mirror" * (seed % 2)
     order = f"--seed {seed} --invent 4 --stars 7 --decoys 8 --tolerance 1 --miss {16 + seed} {mirror}"
-    check_numbers(key_for(order), rings=32)
+    check_numbers(run(order).key, rings=32)
 
 for seed in range(20):
     check_wandering_pen("0,0 0,6 2,8 5,7 3,4", seed)
 
 # Where stars are in a row, or very nearly, the pen can go back along a line to a different star.
-Path("p.txt").write_text("Cross: 0,6 0,-5 0,3 -4,2 0,3 4,4\n")
-check_gaps(key_for("--seed 1 --theme paper --decoys 4 p.txt"))
+check_gaps(run("--seed 1 --theme paper --decoys 4", "Cross: 0,6 0,-5 0,3 -4,2 0,3 4,4\n").key)
 for seed in range(20):
     check_wandering_pen("0,0 2,1 6,3.02 10,5 3,6", seed)

@@ -8,16 +8,12 @@ tolerance, the best fit's root mean square error is within it too, so no copy ge
 import argparse
 import cmath
 import math
-import os
 import random
-import subprocess
 import xml.etree.ElementTree as ElementTree
 from itertools import combinations
-from pathlib import Path
 
-from picture import (
-    center, color_distance, labels_in, lines_in, marks, read_picture, rings_in, size_of, stars_in
-)
+from picture import center, color_distance, labels_in, lines_in, marks, rings_in, size_of, stars_in
+from program import run, shipped_file
 
 
 def is_solid(mark):
@@ -287,11 +283,9 @@ def read_order(arguments):
     return parser.parse_known_args(arguments.split())[0]
 
 
-def check(arguments, patterns, decoys):
+def check(arguments, drawings=None, *, patterns, decoys):
     """Returns the key."""
-    print("checking", arguments, flush=True)
-    subprocess.run([os.environ["PROGRAM"], "-o", "out", *arguments.split()], check=True)
-    sheet, key = read_picture("out/sky.svg"), read_picture("out/key.svg")
+    _, sheet, key = run(arguments, drawings)
     order = read_order(arguments)
     check_page(sheet, order)
     check_page(key, order)
@@ -331,12 +325,11 @@ def check(arguments, patterns, decoys):
     return key
 
 
-with open("regular.txt", "w") as file:
-    file.write("Square & <co>: 0,0 1,0 1,1 0,1 0,0\nBelt: 0,0 1,0 2,0\n")
+regular = "Square & <co>: 0,0 1,0 1,1 0,1 0,0\nBelt: 0,0 1,0 2,0\n"
 
 for seed in range(4):
     check(f"--seed {seed}", patterns=3, decoys=2)
-    check(f"--seed {seed} regular.txt --theme paper", patterns=2, decoys=2)
+    check(f"--seed {seed} --theme paper", regular, patterns=2, decoys=2)
     check(f"--seed {seed} --stars 4 --decoys 1 --tolerance 6 --miss 40", patterns=3, decoys=1)
 
 check("--seed 5", patterns=3, decoys=2)
@@ -360,14 +353,13 @@ for seed in range(4):
     check(f"--seed {seed} {large}", patterns=6, decoys=1)
 
 # Triangles, and patterns that are symmetric but for one star, fit their decoys in several ways.
-with open("lopsided.txt", "w") as file:
-    file.write("House: 0,0 4,0 4,4 0,4 0,0 1.5,1.8\nSword: 0,0 5,0 10,0 / 5,0 3.5,1\n")
+lopsided = "House: 0,0 4,0 4,4 0,4 0,0 1.5,1.8\nSword: 0,0 5,0 10,0 / 5,0 3.5,1\n"
 
 for seed in range(4):
     for tolerance, miss in [(1, 16), (1, 100), (4, 30), (4, 60)]:
         limits = f"--seed {seed} --tolerance {tolerance} --miss {miss} --field 0"
         check(f"{limits} --stars 3 --invent 2", patterns=2, decoys=2)
-        check(f"{limits} lopsided.txt", patterns=2, decoys=2)
+        check(limits, lopsided, patterns=2, decoys=2)
 
 # These seeds try a decoy that a triangle's short side fits, at the very end of the stated sizes.
 for seed in 276, 273, 320, 798:
@@ -388,25 +380,24 @@ shapes = ["0,0 3,1 6,0 4,-3 8,4", "0,0 -3.6,-0.5 2.5,-1.5 5.7,0.1 3.7,2.6 5,3.7"
 for seed in range(30):
     rng = random.Random(seed)
     patterns, decoys = rng.randint(1, 3), rng.randint(1, 3)
-    with open("strokes.txt", "w") as file:
-        for index, shape in enumerate(rng.sample(shapes, patterns)):
-            file.write(f"Shape {index}: {with_random_strokes(shape.split(), rng)}\n")
-    theme = rng.choice(["night", "paper"])
-    check(f"--seed {seed} strokes.txt --decoys {decoys} --field 5 --theme {theme}", patterns, decoys)
+    drawings = "".join(
+        f"Shape {index}: {with_random_strokes(shape.split(), rng)}\n"
+        for index, shape in enumerate(rng.sample(shapes, patterns))
+    )
+    options = f"--decoys {decoys} --field 5 --theme {rng.choice(['night', 'paper'])}"
+    check(f"--seed {seed} {options}", drawings, patterns=patterns, decoys=decoys)
 
 
 # A mirror image counts here, whether it's an answer, an accident or another way to fit a decoy.
-northern = Path(__file__).parent.parent / "patterns/northern.txt"
-Path("northern.txt").write_bytes(northern.read_bytes())
 for seed in range(6):
     check(f"--mirror --seed {seed}", patterns=3, decoys=2)
-    check(f"--mirror --seed {seed} northern.txt", patterns=3, decoys=2)
-    check(f"--mirror --seed {seed} regular.txt", patterns=2, decoys=2)
+    check(f"--mirror --seed {seed}", shipped_file("northern.txt"), patterns=3, decoys=2)
+    check(f"--mirror --seed {seed}", regular, patterns=2, decoys=2)
     check(f"--mirror --seed {seed} --stars 4 --invent 1 --field 100", patterns=1, decoys=2)
     for tolerance, miss in [(1, 16), (1, 100), (4, 30), (4, 60)]:
         limits = f"--mirror --seed {seed} --tolerance {tolerance} --miss {miss} --field 0"
         check(f"{limits} --stars 3 --invent 2", patterns=2, decoys=2)
-        check(f"{limits} lopsided.txt", patterns=2, decoys=2)
+        check(limits, lopsided, patterns=2, decoys=2)
 
 
 def is_flipped(card, figure):
@@ -416,12 +407,11 @@ def is_flipped(card, figure):
 
 
 # The Hook's answer and each of its decoys are mirrored about half the time, and its card never is.
-Path("hook.txt").write_text("Hook: 0,0 0,6 2,8 5,7 3,4\n")
-hook = "--field 0 --theme paper hook.txt"
-[plain] = marks(check(f"--seed 1 {hook}", patterns=1, decoys=2), "card")
+hook, options = "Hook: 0,0 0,6 2,8 5,7 3,4\n", "--field 0 --theme paper"
+[plain] = marks(check(f"--seed 1 {options}", hook, patterns=1, decoys=2), "card")
 flips = []
 for seed in range(1, 201):
-    key = check(f"--mirror --seed {seed} {hook}", patterns=1, decoys=2)
+    key = check(f"--mirror --seed {seed} {options}", hook, patterns=1, decoys=2)
     assert source(*marks(key, "card")) == source(plain)
     flips.append([is_flipped(plain, figure) for figure in marks(key, "answer") + marks(key, "decoy")])
 
