@@ -11,8 +11,9 @@ from math import acos, asin, atan2, cos, degrees, hypot, radians, sin, tau
 from typing import NamedTuple
 
 from layout import Box, box_around, box_of, boxes_in, check_layout, scale_of, view_of
-from picture import center, labels_in, lines_in, marks, rings_in, stars_in
+from picture import center, chart_of, labels_in, lines_in, marks, rings_in, stars_in
 from program import Refused, run, shipped_file
+from solver import is_flipped
 
 
 class Pattern(NamedTuple):
@@ -76,10 +77,6 @@ def radii_in(element):
 
 def with_new_dots(radii):
     return {star: {"2.6": "2", "3.1": "3", "3.6": "4", "5": "5"}[old] for star, old in radii.items()}
-
-
-def chart_of(page):
-    return page.find(".//*[@id='stars']")
 
 
 def radii_due(plain, pattern):
@@ -279,14 +276,6 @@ for seed in range(40):
         rows.insert(rng.randint(0, len(rows)), "Kite: 0,0 2,3 0,4 -1,3 0,0 1,-2")
     options = f"--invent {rng.randint(0, 1)} --theme {rng.choice(['night', 'paper'])}"
     check(rows, f"--seed {seed} --decoys {rng.randint(0, 3)} --tolerance 2 {options}")
-
-
-def is_flipped(card, figure):
-    """Whether a figure's lines turn more like the card's mirror image than like the card."""
-    own, seen = ([end - start for start, end in lines_in(each)] for each in (card, figure))
-    as_drawn = sum(a.conjugate() * b for a, b in zip(own, seen, strict=True))
-    return abs(sum(a * b for a, b in zip(own, seen))) > abs(as_drawn)
-
 
 # With --mirror, a drawing may be flipped, but the real constellations beside it never are.
 flipped = set()

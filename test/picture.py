@@ -19,6 +19,10 @@ def marks(element, kind):
     return element.findall(f".//*[@class='{kind}']")
 
 
+def chart_of(page):
+    return page.find(".//*[@id='stars']")
+
+
 def center(circle):
     return complex(float(circle.get("cx")), float(circle.get("cy")))
 
