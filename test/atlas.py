@@ -108,7 +108,7 @@ def check_marks(card, radii, page):
             assert is_on_card or card.get("overflow") == "visible", "a bright mark is cut off"
 
 
-def check_card(card, plain, pattern, page):
+def check_card_is_like_drawing(card, plain, pattern, page):
     """The card is the x,y drawing's, but for its marks and its span."""
     for star, other in zip(stars_in(card), stars_in(plain), strict=True):
         assert star == other, f"{pattern.name} is bent, turned or mirrored"
@@ -199,7 +199,7 @@ def check(rows, arguments):
 
         cards = marks(page, "card")
         for each in zip(cards, marks(plain, "card"), with_invented(patterns, cards), strict=True):
-            check_card(*each, page)
+            check_card_is_like_drawing(*each, page)
         check_layout(page)
         check_legend(page)
 

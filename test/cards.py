@@ -44,7 +44,7 @@ def check_drawing(card, name, stars, lines):
     assert lines_in(card) == [(places[a], places[b]) for a, b in lines], f"{name} has other lines"
 
 
-def check_card(card):
+def check_card_is_readable(card):
     """The card shows all that's on it, with the pattern large, and clear of its name."""
     view, box = view_of(card), box_of(card)
     assert abs(view.width / view.height * box.height / box.width - 1) < 0.02, "it has another shape"
@@ -78,7 +78,7 @@ def check(arguments, text=None, invented=0):
 
         check_layout(page)
         for card in cards:
-            check_card(card)
+            check_card_is_readable(card)
 
 
 def random_drawing(rng):

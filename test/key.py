@@ -5,20 +5,15 @@ solve.py checks that they're the right marks, in the right places.
 """
 import random
 
-from picture import center, lines_in, marks, rings_in
+from pens import check_numbers
+from picture import empty_places_in, lines_in, marks
 from program import run
 
 
-def check_numbers(key, rings):
-    """Each number is beside its answer, and hides no part of the ring at a decoy's empty place."""
-    places = [ring for miss in marks(key, "miss") for ring in rings_in(miss)]
-    assert len(places) == rings
-    for badge, answer in zip(key.findall("*[@class='badge']"), marks(key, "answer"), strict=True):
-        [disc] = rings_in(badge)
-        assert min(abs(center(star) - center(disc)) for star in rings_in(answer)) < 40
-        for ring in places:
-            reach = float(disc.get("r")) + float(ring.get("r")) + float(ring.get("stroke-width")) / 2
-            assert abs(center(ring) - center(disc)) > reach, f"a number hides {center(ring)}"
+def check_crowded_key(arguments, decoys):
+    key = run(arguments).key
+    assert len(empty_places_in(key)) == decoys
+    check_numbers(key)
 
 
 def has_ink(line, ends, spot):
@@ -59,13 +54,13 @@ def check_wandering_pen(stars, seed):
 
 # In these, the spot that's clearest of stars is a decoy's empty place.
 for seed in 224, 457, 699, 741:
-    check_numbers(run(f"--seed {seed}").key, rings=6)
+    check_crowded_key(f"--seed {seed}", decoys=6)
 
 # The more decoys there are, the more of an answer's clear spots they take.
 for seed in range(30):
     mirror = "--mirror" * (seed % 2)
     order = f"--seed {seed} --invent 4 --stars 7 --decoys 8 --tolerance 1 --miss {16 + seed} {mirror}"
-    check_numbers(run(order).key, rings=32)
+    check_crowded_key(order, decoys=32)
 
 for seed in range(20):
     check_wandering_pen("0,0 0,6 2,8 5,7 3,4", seed)

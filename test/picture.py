@@ -38,8 +38,17 @@ def lines_in(element):
     ]
 
 
+def ends_of(lines):
+    return {end for line in lines for end in line}
+
+
 def rings_in(element):
     return element.findall(".//{*}circle")
+
+
+def empty_places_in(key):
+    """Returns the small rings that show where the decoys' stray stars should have been."""
+    return [ring for miss in marks(key, "miss") for ring in rings_in(miss)]
 
 
 def labels_in(element):

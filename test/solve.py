@@ -4,26 +4,12 @@ import argparse
 import math
 import random
 import xml.etree.ElementTree as ElementTree
-from itertools import combinations
 
-from picture import (
-    center, chart_of, color_distance, labels_in, lines_in, marks, rings_in, size_of, stars_in
-)
+from page import check_page, check_stated_numbers
+from pens import check_colors_and_notes, check_dotted_rings, check_numbers, check_pens
+from picture import center, chart_of, ends_of, lines_in, marks, rings_in, size_of, stars_in
 from program import run, shipped_file
 from solver import best_pose, copies, fits, is_flipped
-
-
-def is_solid(mark):
-    return mark.get("stroke-dasharray", "none") == "none"
-
-
-def is_dotted(mark):
-    """Whether a line or a ring has short dots and clear gaps, once round ends have lengthened them."""
-    if is_solid(mark):
-        return False
-    dot, gap = map(float, mark.get("stroke-dasharray").split())
-    ends = float(mark.get("stroke-width")) if mark.get("stroke-linecap") == "round" else 0
-    return 1 <= dot + ends <= 4 and 2 <= gap - ends <= 6
 
 
 def bright_stars_in(element):
@@ -32,10 +18,6 @@ def bright_stars_in(element):
 
 def source(*elements):
     return [ElementTree.tostring(element) for element in elements]
-
-
-def ends_of(lines):
-    return {end for line in lines for end in line}
 
 
 def scales_and_tolerance(pattern, order):
@@ -121,88 +103,6 @@ def check_decoy(card, decoy, miss, chart, order):
     return stars
 
 
-def color_of(card):
-    [badge] = marks(card, "badge")
-    return badge.get("fill")
-
-
-def strokes_in(*groups):
-    return [mark for group in groups for mark in group.findall(".//{*}line") + rings_in(group)]
-
-
-def check_pens(card, answer, near_misses):
-    """An answer is bold and solid and a decoy is dotted, and both have their card's color."""
-    decoys, misses = zip(*near_misses)
-    for mark in strokes_in(*marks(card, "lines"), answer, *decoys, *misses):
-        assert mark.get("stroke") == color_of(card), "a mark doesn't have its card's color"
-        assert mark.get("fill") == "none" and 1 <= float(mark.get("stroke-width")) <= 3
-
-    assert all(map(is_dotted, strokes_in(*decoys))), "a decoy isn't dotted"
-    for mark in strokes_in(answer):
-        assert is_solid(mark) and float(mark.get("stroke-width")) >= 2, "an answer isn't solid"
-    for mark in strokes_in(*misses):
-        assert is_solid(mark) and float(mark.get("stroke-width")) < 2, "a miss isn't fine and solid"
-
-    assert all(10 <= float(ring.get("r")) < 16 for ring in rings_in(answer))
-    assert all(3 <= float(ring.get("r")) <= 6 for miss in misses for ring in rings_in(miss))
-
-
-def check_legend(key):
-    """The key's marks show up on the sky, in colors that differ, and mean what its notes say."""
-    [dial] = marks(key, "dial")
-    colors = [color_of(card) for card in marks(key, "card")]
-    assert all(color_distance(color, dial.get("fill")) > 200 for color in colors), "a color is faint"
-    assert all(color_distance(*pair) > 40 for pair in combinations(colors[:6], 2)), "colors are alike"
-
-    layers = [layer.get("class") for layer in key]
-    assert not {"answer", "decoy", "miss"} & set(layers[: layers.index("dial")]), "the sky is on top"
-
-    text = " ".join(labels_in(key))
-    for meaning in (
-        "Solid lines join the real constellations.",
-        "Dotted lines join the decoys.",
-        "A small empty ring shows where each decoy's stray star should have been.",
-    ):
-        assert meaning in text, meaning
-
-
-def check_dotted_rings(key):
-    """They stand out from the other rings without the help of color, and the notes explain them."""
-    dotted = [ring for decoy in marks(key, "decoy") for ring in rings_in(decoy)]
-    assert dotted == [ring for ring in rings_in(key) if is_dotted(ring)]
-    assert all(10 <= float(ring.get("r")) < 16 for ring in dotted), "it won't fit around one star"
-
-    note = "A dotted ring marks a decoy's star that is on no line."
-    labels = labels_in(key)
-    assert labels[-1] == note if dotted else note not in labels
-
-
-def check_badge(number, card, answer, badge):
-    """The same number and color tie a card to its answer."""
-    [on_card] = marks(card, "badge")
-    for each in (badge, on_card):
-        assert labels_in(each) == [str(number)] and each.get("fill") == answer.get("stroke")
-    spot = center(badge.find("{*}circle"))
-    assert min(abs(center(ring) - spot) for ring in answer.findall("{*}circle")) < 40
-
-
-def check_page(page, order):
-    """The ruler is true, nothing distorts the stars, and the theme is the one that was asked for."""
-    bars = [size_of({end.real for end in ends_of(lines_in(bar))}) for bar in marks(page, "ruler")]
-    assert bars == [order.min_size, order.max_size]
-
-    ticks = marks(page, "dial")[0].findall("{*}path")
-    assert page.findall(".//*[@transform]") == ticks
-    assert not any("preserveAspectRatio" in element.attrib for element in page.iter())
-
-    def is_light(element):
-        return int(element.get("fill")[1:3], 16) > 127
-
-    is_paper = order.theme == "paper"
-    assert all(is_light(back) == is_paper for back in page.findall(".//{*}rect") + marks(page, "dial"))
-    assert all(is_light(ink) != is_paper for ink in marks(page, "star") + page.findall("{*}text"))
-
-
 def read_order(arguments):
     parser = argparse.ArgumentParser()
     usual = {"seed": None, "field": 40, "min-size": 160, "max-size": 320, "tolerance": 4, "miss": 30}
@@ -219,33 +119,23 @@ def check(arguments, drawings=None, *, patterns, decoys):
     order = read_order(arguments)
     check_page(sheet, order)
     check_page(key, order)
-    check_legend(key)
+    check_stated_numbers(sheet, order, patterns * decoys)
+    check_colors_and_notes(key)
     check_dotted_rings(key)
+    check_numbers(key)
 
     chart, cards = chart_of(sheet), marks(sheet, "card")
     sky = stars_in(chart)
     assert source(chart, *cards) == source(chart_of(key), *marks(key, "card"))
     assert sky == sorted(sky, key=lambda star: (star.real, -star.imag)), "the order gives a hint"
 
-    text = " ".join(labels_in(sheet))
-    for stated in (
-        f"Sky no. {order.seed} · {len(sky)} stars",
-        "and it may be mirrored." if order.mirror else "but it is never mirrored.",
-        f"from {order.min_size} to {order.max_size}.",
-        f"within {order.tolerance} of",
-        f"Beware of {patterns * decoys} decoy",
-        f"more than {order.miss}.",
-    ):
-        assert stated in text, stated
-
-    answers, badges = marks(key, "answer"), key.findall("*[@class='badge']")
+    answers = marks(key, "answer")
     near_misses = list(zip(marks(key, "decoy"), marks(key, "miss"), strict=True))
-    assert len(cards) == len(answers) == len(badges) == patterns
+    assert len(cards) == len(answers) == patterns
     assert len(near_misses) == patterns * decoys
 
     planted = []
     for index, card in enumerate(cards):
-        check_badge(index + 1, card, answers[index], badges[index])
         planted += check_answer(card, answers[index], chart, order)
         own_misses = near_misses[index * decoys : (index + 1) * decoys]
         check_pens(card, answers[index], own_misses)
