@@ -79,6 +79,6 @@ The card shows the pattern as you see it overhead, with north up and east left, 
 - That both pictures' cards have the file's names, shapes and lines, in its order, and are on the page with nothing over them (test/cards.py).
 - That an atlas pattern has its real shape and span, is never mirrored, and is hidden just as its `x,y` drawing is. test/atlas.py flattens patterns by another method, across 0h and around both poles too, and compares the two puzzles. It also checks every star's mark, and its size on the page among up to 41 cards, and that the spans and the legend are clear of everything else. On a small card, though, the tip of a bright mark may touch the span.
 - That a seed repeats its puzzle, and that figures come at all angles and sizes.
-- That `--mirror` flips each answer and decoy about half the time, whatever the others do, and flips no card. test/solve.py solves mirrored skies too.
+- That `--mirror` flips each answer and decoy about half the time, whatever the others do, and flips no card. test/mirror.py solves mirrored skies.
 - Reading options and patterns, inventing patterns, and fitting names on cards.
 - Saving, and that a kill, a power cut, a failing disk or a second run never leaves a sky with the wrong key. A full disk leaves the earlier sky and key as they were.

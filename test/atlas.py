@@ -181,7 +181,7 @@ def with_invented(patterns, cards):
     return patterns + [Pattern("An invented pattern", "")] * (len(cards) - len(patterns))
 
 
-def check(rows, arguments):
+def check_like_drawings(rows, arguments):
     patterns = list(map(read_pattern, rows))
     printed, *pages = run(arguments, "\n".join(rows))
     before, *plain_pages = run_as_drawings(patterns, arguments)
@@ -209,7 +209,7 @@ def check_or_refused(rows, arguments):
     patterns = list(map(read_pattern, rows))
     cards = marks(run_as_drawings(patterns, arguments).sky, "card")
     if not any(map(would_overlap, cards, with_invented(patterns, cards))):
-        check(rows, arguments)
+        check_like_drawings(rows, arguments)
         return True
 
     try:
@@ -248,11 +248,11 @@ def random_row(name, rng):
 shipped = shipped_file("atlas.txt").splitlines()[1:]
 assert len(shipped) == 8
 for row in shipped:
-    check([row], "--seed 1")
+    check_like_drawings([row], "--seed 1")
 
 # These have small cards, and then the longest rulers.
-check(shipped, "--seed 1 --max-size 700 --tolerance 1 --decoys 0 --field 0")
-check(shipped[2:3], "--seed 1 --min-size 996 --max-size 1000 --decoys 1 --field 0")
+check_like_drawings(shipped, "--seed 1 --max-size 700 --tolerance 1 --decoys 0 --field 0")
+check_like_drawings(shipped[2:3], "--seed 1 --min-size 996 --max-size 1000 --decoys 1 --field 0")
 
 # Among nine cards, Cassiopeia's dots come out on the page as they do in the sky.
 _, *pages = run("--seed 1 --invent 8 --decoys 0 --field 0", shipped[2])
@@ -275,7 +275,7 @@ for seed in range(40):
     if seed % 2:
         rows.insert(rng.randint(0, len(rows)), "Kite: 0,0 2,3 0,4 -1,3 0,0 1,-2")
     options = f"--invent {rng.randint(0, 1)} --theme {rng.choice(['night', 'paper'])}"
-    check(rows, f"--seed {seed} --decoys {rng.randint(0, 3)} --tolerance 2 {options}")
+    check_like_drawings(rows, f"--seed {seed} --decoys {rng.randint(0, 3)} --tolerance 2 {options}")
 
 # With --mirror, a drawing may be flipped, but the real constellations beside it never are.
 flipped = set()

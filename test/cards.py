@@ -67,7 +67,7 @@ def check_card_is_readable(card):
     assert max(across, down) > 0.5, "the pattern is too small"
 
 
-def check(arguments, text=None, invented=0):
+def check_cards(arguments, text=None, invented=0):
     drawings = list(read_drawings(text or ""))
     made = run(arguments, text)
     for page in made.sky, made.key:
@@ -106,18 +106,18 @@ def random_file(count, rng):
     return text.replace("\n", newline)
 
 
-check("--seed 1", shipped_file("northern.txt"))
-check("--seed 5 --invent 6", invented=6)
-check("--seed 5", invented=3)
+check_cards("--seed 1", shipped_file("northern.txt"))
+check_cards("--seed 5 --invent 6", invented=6)
+check_cards("--seed 5", invented=3)
 
 # The cards are laid out by their number. With decoys, the notes are at their longest.
 for count in [*range(1, 16), 19, 25, 33, 41]:
     roomy = f"--stars 7 --max-size 700 --tolerance 1 --decoys {int(count < 10)} --field 0"
-    check(f"--seed 1 --invent {count} {roomy}", invented=count)
+    check_cards(f"--seed 1 --invent {count} {roomy}", invented=count)
 
 for seed, count in enumerate([*range(1, 13)] * 2 + [20]):
     rng = random.Random(seed)
     text = random_file(count, rng)
     invented, theme = rng.choice([0, 0, 2]), rng.choice(["night", "paper"])
     roomy = f"--max-size 700 --tolerance 1 --decoys {int(count < 5)} --field 0"
-    check(f"--seed {seed} {roomy} --invent {invented} --theme {theme}", text, invented)
+    check_cards(f"--seed {seed} {roomy} --invent {invented} --theme {theme}", text, invented)
