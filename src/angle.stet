@@ -1,5 +1,5 @@
 // Reads the angles in a star atlas, such as 5h32m00.4s and -1.94d.
-import ./pattern_file { Problem }
+import ./problem { Problem }
 
 // An exact number of seconds of arc, so that two ways to write one angle are equal. The decimals
 // are digits with no zero at the end, and zero isn't negative.

@@ -1,6 +1,6 @@
 // Reads the stars of an atlas, such as 5h36.2m,-1d12m,1.7.
 import ./angle { Angle }
-import ./pattern_file { Problem }
+import ./problem { Problem }
 import ./sphere { Direction }
 
 pub data Place { right_ascension: Angle, declination: Angle }
