@@ -42,27 +42,37 @@ pub fn parse(text: Str) -> List<Pattern> {
 fn parse_pattern(text: Str) -> Pattern {
   (name, some(drawing)) = text.cut_last(':') else fail Problem.no_name
   if name.is_blank() { fail Problem.no_name }
-  is_atlas = drawing.words().any(atlas.has_angle)
-  if has_drawing(name, is_atlas) { fail Problem.two_drawings }
-  if is_atlas { return parse_atlas_drawing(name.trim(), drawing) }
-
-  pattern = parse_flat_drawing(name.trim(), drawing)
-  if has_drawing(name, counts_atlas_stars: true) { fail Problem.two_drawings }
-  pattern
+  if has_star_after_colon(name, is_any_star) { fail problem_with_joined_lines(name, drawing) }
+  if is_atlas_drawing(drawing) { return parse_atlas_drawing(name.trim(), drawing) }
+  parse_flat_drawing(name.trim(), drawing)
 }
 
-// Whether a name has a colon with a star after it.
-fn has_drawing(name: Str, counts_atlas_stars: Bool) -> Bool {
+// A name may have a colon, but a star after it means that two lines were joined.
+fn has_star_after_colon(name: Str, is_star: fn(Str) -> Bool) -> Bool {
   rest = name.cut(':').1 else return false
-  rest.replace("/", " ")
-    .words()
-    .any(word => parse_star(word) is not none or (counts_atlas_stars and atlas.is_star(word)))
+  rest.replace("/", " ").words().any(word => is_star(word))
 }
+
+// Such a line is always refused, so this only chooses the message. If just atlas stars come before
+// an x,y drawing, a mistake in that drawing is reported first.
+fn problem_with_joined_lines(name: Str, drawing: Str) -> Problem {
+  if not has_star_after_colon(name, is_flat_star) and not is_atlas_drawing(drawing) {
+    _ = parse_flat_drawing(name, drawing) catch problem { return problem }
+  }
+
+  :two_drawings
+}
+
+fn is_atlas_drawing(drawing: Str) -> Bool { drawing.words().any(atlas.has_angle) }
+
+fn is_flat_star(word: Str) -> Bool { parse_flat_star(word) is not none }
+
+fn is_any_star(word: Str) -> Bool { is_flat_star(word) or atlas.is_star(word) }
 
 fn parse_flat_drawing(name: Str, drawing: Str) -> Pattern {
   var stars = List<Vec2<F64>>()
   lines = follow_pen(drawing, word => {
-    star = parse_star(word) else fail Problem.bad_star
+    star = parse_flat_star(word) else fail Problem.bad_star
     position = stars.find(star) else stars.size
     if position == stars.size { stars.push(star) }
     position
@@ -75,7 +85,7 @@ fn parse_flat_drawing(name: Str, drawing: Str) -> Pattern {
 fn parse_atlas_drawing(name: Str, drawing: Str) -> Pattern {
   var stars = List<AtlasStar>()
   lines = follow_pen(drawing, word => {
-    if parse_star(word) is not none { fail Problem.mixed_kinds }
+    if is_flat_star(word) { fail Problem.mixed_kinds }
     atlas.find_or_add(edit stars, word)
   })
 
@@ -106,7 +116,7 @@ fn follow_pen(drawing: Str, position_of: fn(Str) -> Size fails Problem) -> List<
   lines
 }
 
-fn parse_star(word: Str) -> Vec2<F64>? {
+fn parse_flat_star(word: Str) -> Vec2<F64>? {
   (x, some(y)) = word.cut(',') else return none
   star = vec2(try x.to_float(), try y.to_float())
   if star.x.is_finite() and star.y.is_finite() { star } else { none }

@@ -104,6 +104,18 @@ test "any two lines are read apart, and refused if they're joined" (moves: [[u8;
   expect parse("{first}{joint}{second}") fails BadLine { number: 1, problem: :two_drawings }
 }
 
+test "a joined line's mistake is reported only in an x,y drawing that follows atlas stars" {
+  (first, second, problem) = each(
+    ("1h,0d,1 2h,0d,1 1h,5d,1", "0,0 2,3 0,x", Problem.bad_star),
+    ("1h,0d,1 2h,0d,1 1h,5d,1", "0,0 2,3", Problem.too_few_stars),
+    ("1h,0d,1 2h,0d,1 1h,5d,1", "1h,0d,1 2h,0d,1 1h,x", Problem.two_drawings),
+    ("1h,0d,1 2h,0d,1 0,2", "0,0 2,3 0,x", Problem.two_drawings),
+    ("0,0 1,0 0,2", "0,0 2,3 0,x", Problem.two_drawings),
+    ("0,0 1,0 0,2", "1h,0d,1 2h,0d,1 1h,x", Problem.two_drawings),
+  )
+  expect parse("A: {first} B: {second}") fails BadLine { number: 1, problem }
+}
+
 const northern: [u8] = embed "../patterns/northern.txt"
 
 test "the patterns that come with the program can be read" {
