@@ -114,14 +114,10 @@ fn draw_answer(hidden: Hidden, color: Str) -> Html {
   ink.group("answer", Pen { color, width: "2.5" }, marks)
 }
 
-fn empty_place(decoy: Decoy, pattern: Pattern) -> Point {
-  decoy.figure.pose.place(pattern.stars[decoy.stray])
-}
-
 // A small ring marks the empty place, on a line from the stray star.
 fn draw_decoy(decoy: Decoy, hidden: Hidden, color: Str) -> Html {
   stars = decoy.figure.stars.map(on_page)
-  place = on_page(empty_place(decoy, hidden.pattern))
+  place = on_page(decoy.empty_place(hidden.pattern))
   lines = hidden.pattern.lines
   offsets = dotted.offsets(decoy.figure.stars, lines)
   marks = List.filled_by(
@@ -145,13 +141,13 @@ fn badge_spots(puzzle: Puzzle) -> List<Point> {
   claim result.size == puzzle.sky.hidden.size and every spot in result {
     every hidden in puzzle.sky.hidden {
       every decoy in hidden.decoys {
-        not between(empty_place(decoy, hidden.pattern), spot).is_at_most(19)
+        not between(decoy.empty_place(hidden.pattern), spot).is_at_most(19)
       }
     }
   }
 
   places = puzzle.sky.hidden.flat_map(hidden => {
-    hidden.decoys.map(decoy => empty_place(decoy, hidden.pattern))
+    hidden.decoys.map(decoy => decoy.empty_place(hidden.pattern))
   })
 
   var spots = List<Point>(), taken = copy puzzle.stars

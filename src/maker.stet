@@ -177,22 +177,19 @@ fn Maker.random_figure(edit self, pattern: Pattern, is_mirrored: Bool) -> Figure
 
 // Returns none unless the decoy has room, misses visibly and spoils no earlier decoy.
 fn Maker.random_decoy(edit self, pattern: Pattern, is_mirrored: Bool) -> Decoy? {
-  var figure = try @random_figure(pattern, is_mirrored)
-  stray = @rng.below(pattern.stars.size)
+  figure = try @random_figure(pattern, is_mirrored)
+  var decoy = Decoy { figure, stray: @rng.below(pattern.stars.size) }
   distance = F64(@rules.miss) * (1.0 + @rng.float() / 2.0)
-  place = figure.stars[stray]
-  figure.stars[stray] = place.plus(Point.polar(distance, @rng.float() * tau))
+  place = decoy.empty_place(pattern)
+  decoy.figure.stars[decoy.stray] = place.plus(Point.polar(distance, @rng.float() * tau))
 
   // The empty place may be outside the sky, but the key has to be able to show it.
   if max(place.x.abs(), place.y.abs()) > page_reach { return none }
 
+  stars = decoy.figure.stars
   others = @sky.stars()
-  if not has_room(figure.stars, others) or figure.stars.any(star => @spoils_decoy(star)) {
-    return none
-  }
-
-  decoy = Decoy { figure, stray }
-  if check_miss(decoy, pattern, others + decoy.figure.stars, @rules) { decoy } else { none }
+  if not has_room(stars, others) or stars.any(star => @spoils_decoy(star)) { return none }
+  if check_miss(decoy, pattern, others + stars, @rules) { decoy } else { none }
 }
 
 fn Maker.spoils_decoy(self, star: Point) -> Bool {

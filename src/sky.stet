@@ -13,7 +13,12 @@ pub data Hidden { pattern: Pattern, answer: Figure, decoys: List<Decoy> = [] }
 // The field is the stars that belong to no answer or decoy, oldest first.
 pub data Sky { hidden: List<Hidden> = [], field: List<Point> = [] }
 
-// Whether `star` is within `miss` of the place that the stray star left empty.
+// Where the stray star should have been, to the nearest whole unit.
+pub fn Decoy.empty_place(self, pattern: Pattern) -> Point {
+  @figure.pose.place(pattern.stars[@stray])
+}
+
+// Whether `star` is within `miss` of the empty place, as it is before it's rounded.
 pub fn Decoy.is_spoiled_by(self, star: Point, pattern: Pattern, miss: Size) -> Bool {
   @figure.pose.puts_within(pattern.stars[@stray], star, miss)
 }
