@@ -1,39 +1,29 @@
 // Draws the round star chart, with or without its solution.
 import markup
-import math { tau }
 import random
-import ./dotted
-import ./exact { between }
-import ./ink { Dots, Pen, Spot, Theme }
+import ./dial { on_page }
+import ./ink { Dots, Theme }
 import ./magnitude { Brightness }
 import ./pattern { Pattern }
 import ./point { Point }
 import ./pose { Figure }
 import ./puzzle { Puzzle }
-import ./rules { sky_radius }
-import ./sky { Decoy, Hidden }
-
-pub const center = Point(580, 570)
-const rim = sky_radius + 22
+import ./sky { Hidden }
+import ./solution
 
 // One field star in this many is as bright as an anchor.
 const bright_odds = 10
 
-// An answer's number is this far from one of its stars, and more than `ring_room` from any empty
-// place. That's enough even for three digits, which are wider than their badge.
-const badge_distance = 31.0
-const ring_room = 23
-
 pub type View = sky | key
 
 pub fn draw(puzzle: Puzzle, view: View, theme: Theme) -> Html {
-  solution: List<Html> = match view {
+  under_stars: List<Html> = match view {
     :sky => []
-    :key => draw_solution(puzzle, theme)
+    :key => solution.draw(puzzle, theme)
   }
 
   """
-    {draw_dial(theme)}{solution}<g id="stars">\n{draw_stars(puzzle, theme)}</g>\n
+    {dial.draw(theme)}{under_stars}<g id="stars">\n{draw_stars(puzzle, theme)}</g>\n
     """
 }
 
@@ -46,8 +36,6 @@ fn draw_stars(puzzle: Puzzle, theme: Theme) -> List<Html> {
 pub fn dots_for(puzzle: Puzzle) -> Dots {
   if puzzle.uses_atlas() { :distinct } else { :subtle }
 }
-
-fn on_page(star: Point) -> Spot { Spot(center.x + star.x, center.y - star.y) }
 
 // A pattern's marks give the eye somewhere to start. A decoy has the same ones as an answer, and
 // everything else depends only on where the star is.
@@ -81,114 +69,6 @@ fn planted_mark(star: Point, puzzle: Puzzle) -> Brightness? {
   }
 
   none
-}
-
-fn draw_dial(theme: Theme) -> Html {
-  middle = Spot(center.x, center.y)
-  var marks: List<Html> = [ink.ring(middle, rim + 14), ink.ring(middle, rim)]
-  for degrees in 0..360 by 5 {
-    length = if degrees % 30 == 0 { 14 } else { 6 }
-    marks.push("""
-      <path d="M{center.x + rim} {center.y}h{length}" transform="rotate({degrees} {center.x} {center.y})"/>\n
-      """)
-  }
-
-  ink.group("dial", Pen { color: theme.frame, width: "1.5", fill: theme.sky }, marks)
-}
-
-fn draw_solution(puzzle: Puzzle, theme: Theme) -> List<Html> {
-  var decoys = List<Html>(), answers = List<Html>()
-  for index, hidden in puzzle.sky.hidden {
-    color = theme.accent(index)
-    for decoy in hidden.decoys { decoys.push(draw_decoy(decoy, hidden, color)) }
-    answers.push(draw_answer(hidden, color))
-  }
-
-  spots = badge_spots(puzzle)
-  decoys + answers + List.filled_by(spots.size, i => ink.badge(on_page(spots[i]), i, theme))
-}
-
-fn draw_answer(hidden: Hidden, color: Str) -> Html {
-  stars = hidden.answer.stars.map(on_page)
-  marks = ink.stick_figure(stars, hidden.pattern.lines) + stars.map(star => ink.ring(star, 12))
-  ink.group("answer", Pen { color, width: "2.5" }, marks)
-}
-
-// A small ring marks the empty place, on a line from the stray star.
-fn draw_decoy(decoy: Decoy, hidden: Hidden, color: Str) -> Html {
-  stars = decoy.figure.stars.map(on_page)
-  place = on_page(decoy.empty_place(hidden.pattern))
-  lines = hidden.pattern.lines
-  offsets = dotted.offsets(decoy.figure.stars, lines)
-  marks = List.filled_by(
-    lines.size,
-    i => ink.line(stars[lines[i].from], stars[lines[i].to], offsets[i]),
-  ) + hidden.pattern.lone_stars().map(i => dotted_ring(stars[i], color))
-  Html.join([
-    ink.group("decoy", dotted.pen(color), marks),
-    ink.group("miss", Pen { color }, [ink.line(stars[decoy.stray], place), ink.ring(place, 5)]),
-  ])
-}
-
-// It clears a bright star's points, and has room for 16 dots with no seam.
-fn dotted_ring(star: Spot, color: Str) -> Html {
-  ink.group("lone", Pen { color, width: "2", dashes: "0.5 5" }, [ink.ring(star, 14)])
-}
-
-// Returns where each answer's number goes.
-fn badge_spots(puzzle: Puzzle) -> List<Point> {
-  // No number hides any part of a small ring. A badge's radius is 13, and a ring's ink reaches 5.5.
-  claim result.size == puzzle.sky.hidden.size and every spot in result {
-    every hidden in puzzle.sky.hidden {
-      every decoy in hidden.decoys {
-        not between(decoy.empty_place(hidden.pattern), spot).is_at_most(19)
-      }
-    }
-  }
-
-  places = puzzle.sky.hidden.flat_map(hidden => {
-    hidden.decoys.map(decoy => decoy.empty_place(hidden.pattern))
-  })
-
-  var spots = List<Point>(), taken = copy puzzle.stars
-  for hidden in puzzle.sky.hidden {
-    spot = badge_spot(hidden, taken, places)
-    spots.push(spot)
-    taken.push(spot)
-  }
-
-  spots
-}
-
-// Of the spots beside the answer that leave every empty place in view, returns the clearest.
-fn badge_spot(hidden: Hidden, taken: [Point], places: [Point]) -> Point {
-  claim every place in places { not between(place, result).is_at_most(ring_room) }
-
-  var spots = beyond_anchors(hidden), distance = badge_distance
-  loop {
-    allowed = spots.filter(spot => spot.is_clear_of(places, ring_room))
-    if allowed.max_by(spot => spot.squared_clearance(taken)) is some(best) { return best }
-
-    // Empty places have all of those, so look around each star, and farther out each time.
-    steps = List.filled_by(24, i => Point.polar(distance, F64(i) * tau / 24.0))
-    spots = hidden.answer.stars.flat_map(star => steps.map(step => star.plus(step)))
-    distance += 3.0
-  }
-}
-
-// None of the answer's own lines can be at these spots.
-fn beyond_anchors(hidden: Hidden) -> List<Point> {
-  head = hidden.answer.stars[hidden.pattern.head]
-  tail = hidden.answer.stars[hidden.pattern.tail]
-  var spots = List<Point>()
-  for (anchor, other) in [(head, tail), (tail, head)] {
-    outward = F64(anchor.y - other.y).atan2(F64(anchor.x - other.x))
-    for swing in [0.0, -0.6, 0.6, -1.2, 1.2] {
-      spots.push(anchor.plus(Point.polar(badge_distance, outward + swing)))
-    }
-  }
-
-  spots
 }
 
 // The puzzles have the same stars, the same field and the same marked stars, and both or neither

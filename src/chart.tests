@@ -2,7 +2,7 @@ import ./pattern { Line }
 import ./pose { Pose }
 import ./rules { usual_rules }
 import ./samples { from_atlas, hidden_kite, kite, points, shape, unmoved }
-import ./sky { Sky }
+import ./sky { Decoy, Sky }
 
 fn sample() -> Puzzle {
   pattern = Pattern("Kite", kite().stars, [Line { from: 0, to: 2 }]) else panic("it's valid")
@@ -14,9 +14,9 @@ fn sample() -> Puzzle {
 
 test "the key is the sky with the solution added" {
   theme = each(Theme.all)
-  solution = Html.join(draw_solution(sample(), theme))
+  added = Html.join(solution.draw(sample(), theme))
   sky = draw(sample(), :sky, theme)
-  expect draw(sample(), :key, theme).text().replace(solution.text(), "") == sky.text()
+  expect draw(sample(), :key, theme).text().replace(added.text(), "") == sky.text()
   expect sky.text().count(`class="star"`) == 9
   expect not sky.text().contains("<line") and not sky.text().contains(theme.accent(0))
 }
@@ -62,22 +62,4 @@ test "about one field star in ten is bright, and the rest share the other sizes 
     (expected, margin) = if kind is :bright { (90, 27) } else { (270, 41) }
     expect (sizes.count(size => size == kind) - expected).abs() <= margin
   }
-}
-
-test "a badge keeps away from other stars" {
-  expect badge_spot(hidden_kite(), kite().stars + points([(-25, 15), (-25, -15)]), []).x > 200
-}
-
-test "a badge stays beside its answer if empty places are all around both anchors" {
-  places = beyond_anchors(hidden_kite())
-  spot = badge_spot(hidden_kite(), kite().stars, places)
-  expect spot.is_clear_of(places, 19)
-  expect spot.is_clear_of(kite().stars, 29) and not spot.is_clear_of(kite().stars, 32)
-}
-
-test "a badge moves farther out only if empty places are all around every star" {
-  steps = List.filled_by(12, i => Point.polar(17.0, F64(i) * tau / 12.0))
-  places = kite().stars.flat_map(star => steps.map(step => star.plus(step)))
-  spot = badge_spot(hidden_kite(), kite().stars, places)
-  expect spot.is_clear_of(places, 19) and not spot.is_clear_of(kite().stars, 41)
 }
