@@ -55,10 +55,10 @@ The card shows the pattern as you see it overhead, with north up and east left, 
 - A finished puzzle has the numbers of decoys and field stars that you asked for, and is checked by your sizes, tolerance, `--miss` and `--mirror`. If the order is refused, nothing is saved (src/maker.stet, src/main.stet). It's only tested that an order ever succeeds, that `--invent` and `--stars` are obeyed, and that `--mirror` flips anything.
 - Every pattern that's read from your file is hidden, or just those that `--pick` names. They come first, unchanged and in the file's order. An unknown name is refused (src/main.stet). That every line is read, and read as you drew it, is only tested.
 - No pattern has two lines between the same two stars (src/pattern.stet). That it keeps one is only tested.
-- A card's stars are laid out exactly to scale, and the same way up as the pattern (src/sheet.stet).
+- A card's stars are laid out exactly to scale, and the same way up as the pattern (src/cards.stet).
 - An atlas pattern's marks follow its magnitudes, by the rule above. A tie for the two brightest goes to the star that's named first (src/magnitude.stet). That each star gets its own magnitude from the file is only tested.
-- An atlas star has its own mark in its answer and in every decoy, even as the stray (src/chart.stet). That its card has the same mark is only tested.
-- No answer's number is within 19 units of a decoy's empty place, which is room for both marks (src/chart.stet). That a number stays beside its answer is only tested.
+- An atlas star has its own mark in its answer and in every decoy, even as the stray (src/star_marks.stet). That its card has the same mark is only tested.
+- No answer's number is within 19 units of a decoy's empty place, which is room for both marks (src/badges.stet). That a number stays beside its answer is only tested.
 - The way that a star is drawn doesn't tell an answer from a decoy (src/chart.stet). Both have the same marks: by magnitude for an atlas pattern, or else bright for the two farthest stars. Any other star that isn't bright gets its size from its place, whatever it belongs to. The rest of the sky's page doesn't depend on where any star is (src/sheet.stet). A figure's place can still be a slight hint, since answers try to keep away from each other.
 
 **Checked on every run,** before anything is drawn, by a check that's proved to pass only if these hold (src/puzzle.stet). They're about the puzzle in memory, and not the saved pictures.
@@ -70,7 +70,7 @@ The card shows the pattern as you see it overhead, with north up and east left, 
 
 **Also checked on every run,** by checks that are themselves only tested:
 - If a pattern can be laid on its decoy another way, at a stated size and with all but one star lined up, the last still misses by more than `--miss` (src/refit.stet). With `--mirror`, that includes flipping it. That's measured with two stars lined up exactly, so nudging the pattern can bring the last a little nearer.
-- No two dots on a card overlap (src/sheet.stet). Both pictures are drawn before either is saved.
+- No two dots on a card overlap (src/blur.stet). Both pictures are drawn before either is saved.
 
 **Only tested:**
 - That the pictures show the puzzle. test/solve.py solves saved skies by a different method, from the cards and the chart alone, and compares what it finds with the key. It also checks the decoys, the bright stars, the badges, the ruler, the theme and the numbers that the sheet states.

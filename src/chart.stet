@@ -1,18 +1,11 @@
 // Draws the round star chart, with or without its solution.
 import markup
-import random
 import ./dial { on_page }
 import ./ink { Dots, Theme }
 import ./magnitude { Brightness }
-import ./pattern { Pattern }
-import ./point { Point }
-import ./pose { Figure }
 import ./puzzle { Puzzle }
-import ./sky { Hidden }
 import ./solution
-
-// One field star in this many is as bright as an anchor.
-const bright_odds = 10
+import ./star_marks { brightness, is_marked }
 
 pub type View = sky | key
 
@@ -27,48 +20,14 @@ pub fn draw(puzzle: Puzzle, view: View, theme: Theme) -> Html {
     """
 }
 
-fn draw_stars(puzzle: Puzzle, theme: Theme) -> List<Html> {
-  dots = dots_for(puzzle)
-  puzzle.stars.map(star => ink.star(on_page(star), brightness(star, puzzle), dots, theme))
-}
-
-// All the stars share one set of dots, or else an atlas pattern's would stand out from the field.
-pub fn dots_for(puzzle: Puzzle) -> Dots {
-  if puzzle.uses_atlas() { :distinct } else { :subtle }
-}
-
-// A pattern's marks give the eye somewhere to start. A decoy has the same ones as an answer, and
-// everything else depends only on where the star is.
-fn brightness(star: Point, puzzle: Puzzle) -> Brightness {
-  claim every mark: Brightness {
-    if is_marked(star, mark, puzzle) { result == mark }
+// Nothing in the sky's chart, not even in its source, tells an answer from a decoy.
+pub proof fn chart_hides_the_solution(a: Puzzle, b: Puzzle, theme: Theme) {
+  require differ_only_in_solution(a, b)
+  claim if draw(a, :sky, theme) returns first and draw(b, :sky, theme) returns second {
+    identical(first, second)
   }
 
-  if planted_mark(star, puzzle) is some(mark) { return mark }
-
-  var rng = random.stream(star.x, star.y)
-  if rng.below(bright_odds) == 0 and puzzle.sky.field.has(star) { return :bright }
-  [Brightness.dim, :modest, :middling][rng.below(3)]
-}
-
-fn planted_mark(star: Point, puzzle: Puzzle) -> Brightness? {
-  claim every mark: Brightness { (result == mark) == is_marked(star, mark, puzzle) }
-
-  for hidden in puzzle.sky.hidden {
-    if hidden.answer.stars.find(star) is some(part) {
-      proof has_one_mark(puzzle, hidden, hidden.answer, part)
-      return hidden.pattern.mark(part)
-    }
-
-    for decoy in hidden.decoys {
-      if decoy.figure.stars.find(star) is some(part) {
-        proof has_one_mark(puzzle, hidden, decoy.figure, part)
-        return hidden.pattern.mark(part)
-      }
-    }
-  }
-
-  none
+  prove every star in a.stars { brightness(star, a) == brightness(star, b) }
 }
 
 // The puzzles have the same stars, the same field and the same marked stars, and both or neither
@@ -81,60 +40,12 @@ spec fn differ_only_in_solution(a: Puzzle, b: Puzzle) -> Bool {
   }
 }
 
-spec fn is_marked(star: Point, mark: Brightness, puzzle: Puzzle) -> Bool {
-  any hidden in puzzle.sky.hidden {
-    is_marked_in(star, mark, hidden.answer, hidden.pattern)
-      or any decoy in hidden.decoys { is_marked_in(star, mark, decoy.figure, hidden.pattern) }
-  }
+fn draw_stars(puzzle: Puzzle, theme: Theme) -> List<Html> {
+  dots = dots_for(puzzle)
+  puzzle.stars.map(star => ink.star(on_page(star), brightness(star, puzzle), dots, theme))
 }
 
-// An atlas pattern marks all of its stars, and any other marks its anchors.
-spec fn is_marked_in(star: Point, mark: Brightness, figure: Figure, pattern: Pattern) -> Bool {
-  if pattern.atlas is some(atlas) {
-    any part in 0..figure.stars.size {
-      figure.stars[part] == star and atlas.marks.get(part) == mark
-    }
-  } else {
-    mark is :bright
-      and (figure.stars.get(pattern.head) == star or figure.stars.get(pattern.tail) == star)
-  }
-}
-
-// Figures share no stars, so no star can be given two marks.
-proof fn has_one_mark(puzzle: Puzzle, hidden: Hidden, figure: Figure, part: Size) {
-  require puzzle.sky.hidden.has(hidden), hidden.has_figure(figure), part < figure.stars.size
-  claim every i, star in figure.stars {
-    if star == figure.stars[part] { i == part }
-  }
-
-  claim every mark: Brightness {
-    is_marked(figure.stars[part], mark, puzzle)
-      == is_marked_in(figure.stars[part], mark, figure, hidden.pattern)
-  }
-
-  prove puzzle.stars.all_distinct(each => each)
-
-  sky.has_one_role(puzzle.sky, hidden, figure, figure.stars[part])
-}
-
-// Nothing in the sky's chart, not even in its source, tells an answer from a decoy.
-pub proof fn chart_hides_the_solution(a: Puzzle, b: Puzzle, theme: Theme) {
-  require differ_only_in_solution(a, b)
-  claim if draw(a, :sky, theme) returns first and draw(b, :sky, theme) returns second {
-    identical(first, second)
-  }
-
-  prove every star in a.stars { brightness(star, a) == brightness(star, b) }
-}
-
-// Unless it's bright or from an atlas, a star looks the same whether it's in an answer, a decoy or
-// the field.
-pub proof fn size_is_no_hint(star: Point, a: Puzzle, b: Puzzle) {
-  require every mark: Brightness {
-    if is_marked(star, mark, a) or is_marked(star, mark, b) { mark is :bright }
-  }
-
-  claim if brightness(star, a) returns first and brightness(star, b) returns second {
-    first == second or first is :bright or second is :bright
-  }
+// All the stars share one set of dots, or else an atlas pattern's would stand out from the field.
+pub fn dots_for(puzzle: Puzzle) -> Dots {
+  if puzzle.uses_atlas() { :distinct } else { :subtle }
 }

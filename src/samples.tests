@@ -1,10 +1,11 @@
 // Patterns and settings that several modules' tests share.
 import ./magnitude { Brightness }
-import ./pattern { Atlas, Pattern }
+import ./pattern { Atlas, Line, Pattern }
 import ./point { Point }
 import ./pose { Figure, Matching, Pose }
+import ./puzzle { Puzzle }
 import ./rules { Rules, usual_rules }
-import ./sky { Hidden }
+import ./sky { Decoy, Hidden, Sky }
 
 pub const usual_matching = Matching {
   min_size: 160,
@@ -33,4 +34,13 @@ pub fn kite() -> Pattern { shape("Kite", [(0, 0), (200, 0), (140, 70), (120, -50
 
 pub fn hidden_kite() -> Hidden {
   Hidden { pattern: kite(), answer: Figure { stars: kite().stars, pose: unmoved } }
+}
+
+// The kite's answer, one decoy and one field star.
+pub fn kite_puzzle() -> Puzzle {
+  pattern = Pattern("Kite", kite().stars, [Line { from: 0, to: 2 }]) else panic("it's valid")
+  stars = points([(-300, 250), (-100, 250), (-160, 360), (-180, 200)])
+  decoy = Decoy { figure: Figure { stars, pose: Pose { ..unmoved, shift: stars[0] } }, stray: 2 }
+  hidden = Hidden { ..hidden_kite(), pattern, decoys: [decoy] }
+  Puzzle(Sky { hidden: [hidden], field: [Point(0, -400)] }, usual_rules) else panic("it's fair")
 }
