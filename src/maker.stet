@@ -81,7 +81,6 @@ spec fn has_decoys_up_to(sky: Sky, order: Order, index: Int, planted: Int) -> Bo
   }
 }
 
-// An accident among planted stars couldn't be broken up, so a place that makes one is passed over.
 fn Maker.plant_answer(edit self, pattern: Pattern, waiting: [Pattern]) {
   claim @sky.field == old @sky.field
   claim if succeeds {
@@ -92,26 +91,14 @@ fn Maker.plant_answer(edit self, pattern: Pattern, waiting: [Pattern]) {
   }
 
   is_mirrored = @toss_for_mirror(pattern)
-  var clashes = 0
-  for placing in 0..max_placings {
-    answer = @random_figure(pattern, is_mirrored) else continue
-    others = @sky.stars()
-    if not has_room(answer.stars, others) { continue }
-    room = max(elbow_room - placing / 4, 0)
-    if not answer.stars.all(star => star.is_clear_of(others, room)) { continue }
+  sky = first_clean_sky(pattern.name, waiting, copy @rules, placing => {
+    answer = try @random_answer(pattern, is_mirrored, room: max(elbow_room - placing / 4, 0))
+    var tried = copy @sky
+    tried.hidden.push(Hidden { pattern, answer })
+    tried
+  })
 
-    var sky = @sky
-    sky.hidden.push(Hidden { pattern, answer })
-    repeated = repeated_pattern(sky, waiting, @rules) else {
-      @sky = sky
-      return
-    }
-
-    clashes += 1
-    if clashes == max_clashes { fail Obstacle.clash(pattern.name, repeated) }
-  }
-
-  fail Obstacle.no_room(pattern.name)
+  @sky = sky else fail Obstacle.no_room(pattern.name)
 }
 
 fn Maker.plant_decoy(edit self, index: Size) {
@@ -125,21 +112,34 @@ fn Maker.plant_decoy(edit self, index: Size) {
 
   pattern = @sky.hidden[index].pattern
   is_mirrored = @toss_for_mirror(pattern)
-  var clashes = 0
-  for _ in 0..max_placings {
-    decoy = @random_decoy(pattern, is_mirrored) else continue
-    var sky = @sky
-    sky.hidden[index].decoys.push(decoy)
-    repeated = repeated_pattern(sky, [], @rules) else {
-      @sky = sky
-      return
-    }
+  sky = first_clean_sky("a decoy of {pattern.name}", [], copy @rules, _ => {
+    decoy = try @random_decoy(pattern, is_mirrored)
+    var tried = copy @sky
+    tried.hidden[index].decoys.push(decoy)
+    tried
+  })
 
+  @sky = sky else fail Obstacle.no_room_for_decoy(pattern.name)
+}
+
+// An accident among planted stars couldn't be broken up, so this tries places for a figure until
+// one makes none. `try_place` is told how many tries went before, and returns the sky with the
+// figure added, or none if it didn't fit. If the tries run out, this returns none too.
+fn first_clean_sky(
+  planted: Str,
+  waiting: [Pattern],
+  rules: Rules,
+  try_place: fn(Int) -> Sky?,
+) -> Sky? {
+  var clashes = 0
+  for placing in 0..max_placings {
+    sky = try_place(placing) else continue
+    repeated = repeated_pattern(sky, waiting, rules) else return sky
     clashes += 1
-    if clashes == max_clashes { fail Obstacle.clash("a decoy of {pattern.name}", repeated) }
+    if clashes == max_clashes { fail Obstacle.clash(planted, repeated) }
   }
 
-  fail Obstacle.no_room_for_decoy(pattern.name)
+  none
 }
 
 // Names a pattern that's in the sky by accident. Those in `waiting` have no answers yet.
@@ -173,6 +173,14 @@ fn Maker.random_figure(edit self, pattern: Pattern, is_mirrored: Bool) -> Figure
   pose = Pose(pattern, center, size, @rng.float() * tau, is_mirrored)
   if not pose.has_allowed_size(pattern, @rules.matching()) { return none }
   Figure { stars: pattern.stars.map(own => pose.place(own)), pose }
+}
+
+// Returns none unless the answer fits, and is more than `room` from every star that's planted.
+fn Maker.random_answer(edit self, pattern: Pattern, is_mirrored: Bool, room: Size) -> Figure? {
+  answer = try @random_figure(pattern, is_mirrored)
+  others = @sky.stars()
+  if not has_room(answer.stars, others) { return none }
+  if answer.stars.all(star => star.is_clear_of(others, room)) { answer } else { none }
 }
 
 // Returns none unless the decoy has room, misses visibly and spoils no earlier decoy.
