@@ -4,6 +4,7 @@ import ./pattern { Pattern }
 import ./point { Point }
 import ./pose { Figure, Pose }
 import ./rules { Rules }
+import ./search { pinning_reach }
 import ./sky { Decoy }
 
 // Whether some other pose, at a stated size, has all but one star in place and the last within
@@ -38,15 +39,15 @@ fn size_slack(pattern: Pattern, first: Point, second: Point, rules: Rules) -> In
   slack + 2  // The anchors' places are rounded.
 }
 
-// As in the search, pinning may put a star off by three tolerances.
 fn nearly_fits(pose: Pose, stars: [Point], pattern: Pattern, slack: Int, rules: Rules) -> Bool {
   span = pose.place(pattern.stars[pattern.tail]).minus(pose.place(pattern.stars[pattern.head]))
   if not span.has_length_in(max(rules.min_size - slack, 0), rules.max_size + slack) { return false }
 
+  reach = pinning_reach(rules.tolerance)
   var spare = copy stars, empty = List<Point>()
   for own in pattern.stars {
     place = pose.place(own)
-    if spare.find_where(star => star.is_within(place, 3 * rules.tolerance + 1)) is some(found) {
+    if spare.find_where(star => star.is_within(place, reach)) is some(found) {
       _ = spare.swap_remove(found)
     } else {
       empty.push(place)

@@ -19,6 +19,10 @@ type Search { stars: List<Point>, pattern: Pattern, matching: Matching, is_mirro
     every j in 0..i { @stars[j].x <= @stars[i].x }
   }
 
+// How far a copy's star may be from where pinning puts it. The extra unit is for rounding that
+// spot.
+pub fn pinning_reach(tolerance: Size) -> Int { 3 * tolerance + 1 }
+
 pub fn lookalikes(stars: [Point], pattern: Pattern, matching: Matching) -> List<Lookalike> {
   // No copy is missed, whatever its pose.
   claim every figure: Figure {
@@ -146,7 +150,7 @@ fn Search.candidates(self, head: Point, tail: Point, part: Size) -> List<Point> 
 
   own = @pattern.stars[part]
   spot = expected_spot(@pattern, own, head, tail, @is_mirrored)
-  reach = 3 * @matching.tolerance + 1  // The extra unit is for the rounding of the spot.
+  reach = pinning_reach(@matching.tolerance)
   prove every figure: Figure {
     if @seeks_at(figure, head, tail) { between(spot, figure.stars[part]).is_at_most(reach) }
   } by {
