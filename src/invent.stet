@@ -69,7 +69,7 @@ fn fresh_pattern(
       continue
     }
 
-    return Pattern(name, stars, stick_figure(stars))
+    return Pattern(name, stars, choose_lines(stars))
   }
 
   none
@@ -104,7 +104,7 @@ fn scatter(count: StarCount, edit rng: Rng) -> List<Point> {
 }
 
 // Joins all the stars with as little ink as possible, so no two lines cross.
-fn stick_figure(stars: [Point]) -> List<Line> {
+fn choose_lines(stars: [Point]) -> List<Line> {
   var lines = List<Line>()
   for to in 0..stars.size {
     for from in 0..to { lines.push(Line { from, to }) }

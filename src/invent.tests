@@ -17,7 +17,7 @@ test "a pattern has the stars asked for, and each is on a line" {
 }
 
 test "the stick figure joins neighbors" {
-  lines = stick_figure(points([(0, 0), (30, 0), (10, 1)]))
+  lines = choose_lines(points([(0, 0), (30, 0), (10, 1)]))
   expect lines == [Line { from: 0, to: 2 }, Line { from: 1, to: 2 }]
 }
 

@@ -36,12 +36,10 @@ test "answers and decoys come at all angles and sizes, and any star may be the s
   expect Set.of(decoys.map(decoy => decoy.stray)).size == 4
 
   for figures in [skies.map(sky => sky.hidden[0].answer), decoys.map(decoy => decoy.figure)] {
-    spans = figures.map(figure => figure.stars[1].minus(figure.stars[0]))
-    octants = spans.map(span => (span.x > 0, span.y > 0, span.x.abs() > span.y.abs()))
+    axes = figures.map(figure => figure.stars[1].minus(figure.stars[0]))
+    octants = axes.map(axis => (axis.x > 0, axis.y > 0, axis.x.abs() > axis.y.abs()))
     expect Set.of(octants).size == 8
-    for size in 160..320 by 40 {
-      expect spans.any(span => span.has_length_in(size, size + 40))
-    }
+    for size in 160..320 by 40 { expect axes.any(axis => axis.has_length_in(size, size + 40)) }
   }
 }
 

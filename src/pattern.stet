@@ -118,6 +118,6 @@ pub fn Pattern.mark(self, part: Size) -> Brightness? {
 }
 
 // The step from the head to the tail.
-pub fn Pattern.span(self) -> Point { @stars[@tail].minus(@stars[@head]) }
+pub fn Pattern.axis(self) -> Point { @stars[@tail].minus(@stars[@head]) }
 
 pub fn Pattern.squared_size(self) -> Int { @stars[@tail].squared_distance(@stars[@head]) }

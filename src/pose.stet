@@ -32,11 +32,11 @@ pub spec fn lands_within(pose: Pose, own: Point, star: Point, distance: Int) -> 
 }
 
 pub spec fn has_stated_size(pattern: Pattern, pose: Pose, matching: Matching) -> Bool {
-  span = between(pattern.stars[pattern.head], pattern.stars[pattern.tail])
+  axis = between(pattern.stars[pattern.head], pattern.stars[pattern.tail])
     .mirrored_if(pose.is_mirrored)
     .times(vector(pose.turn))
-  span.is_at_least(matching.min_size * pose.divisor)
-    and span.is_at_most(matching.max_size * pose.divisor)
+  axis.is_at_least(matching.min_size * pose.divisor)
+    and axis.is_at_most(matching.max_size * pose.divisor)
 }
 
 // The pose has a stated size, and takes each of the pattern's stars close to a star of its own.
@@ -95,7 +95,7 @@ pub fn Pose.puts_within(self, own: Point, star: Point, distance: Size) -> Bool {
 pub fn Pose.has_allowed_size(self, pattern: Pattern, matching: Matching) -> Bool {
   claim result == has_stated_size(pattern, self, matching)
 
-  @turned(pattern.span()).has_length_in(matching.min_size * @divisor, matching.max_size * @divisor)
+  @turned(pattern.axis()).has_length_in(matching.min_size * @divisor, matching.max_size * @divisor)
 }
 
 pub fn Pose.fits(self, stars: [Point], pattern: Pattern, matching: Matching) -> Bool {

@@ -4,7 +4,7 @@ import ./samples { from_atlas, hidden_kite, kite, mirror_rules, points, shape, u
 
 const aside = Pose { ..unmoved, shift: Point(-300, 250) }
 
-fn decoy_of(pattern: Pattern, stray: Size, step: Point, pose: Pose = aside) -> Decoy {
+fn decoy_moved_by(pattern: Pattern, stray: Size, step: Point, pose: Pose = aside) -> Decoy {
   var stars = pattern.stars.map(own => pose.place(own))
   stars[stray] = stars[stray].plus(step)
   Decoy { figure: Figure { stars, pose }, stray }
@@ -48,18 +48,18 @@ test "a second copy is refused" {
 }
 
 test "a stray star has to be more than the stated distance from its place" {
-  expect passes(kite_with(decoy_of(kite(), 2, Point(0, 31))))
-  expect not passes(kite_with(decoy_of(kite(), 2, Point(0, 30))))
+  expect passes(kite_with(decoy_moved_by(kite(), 2, Point(0, 31))))
+  expect not passes(kite_with(decoy_moved_by(kite(), 2, Point(0, 30))))
 }
 
 test "no other star may be near a decoy's empty place" {
-  hidden = kite_with(decoy_of(kite(), 2, Point(0, 40)))
+  hidden = kite_with(decoy_moved_by(kite(), 2, Point(0, 40)))
   expect passes(hidden, [Point(-160, 320 - 31)])
   expect not passes(hidden, [Point(-160, 320 - 30)])
 }
 
 test "a decoy with two stars out of place is refused" {
-  var decoy = decoy_of(kite(), 2, Point(0, 40))
+  var decoy = decoy_moved_by(kite(), 2, Point(0, 40))
   decoy.figure.stars[3].x += 5
   expect not passes(kite_with(decoy))
 }
@@ -68,7 +68,7 @@ test "a decoy that's nearly a larger copy is refused" {
   comet = shape("Comet", [(0, 0), (20, 15), (20, -10), (320, 0)])
   hidden = Hidden { pattern: comet, answer: Figure { stars: comet.stars, pose: unmoved } }
   expect passes(hidden)
-  expect not passes(Hidden { ..hidden, decoys: [decoy_of(comet, 3, Point(40, 0))] })
+  expect not passes(Hidden { ..hidden, decoys: [decoy_moved_by(comet, 3, Point(40, 0))] })
 }
 
 test "a decoy that would fit at twice the tolerance is refused" {
@@ -76,7 +76,7 @@ test "a decoy that would fit at twice the tolerance is refused" {
   roof = shape("Roof", [(0, 0), (90, 60), (200, 0)])
   answer = Figure { stars: roof.stars, pose: unmoved }
   sky = Sky {
-    hidden: [Hidden { pattern: roof, answer, decoys: [decoy_of(roof, 2, Point(31, 0))] }],
+    hidden: [Hidden { pattern: roof, answer, decoys: [decoy_moved_by(roof, 2, Point(31, 0))] }],
   }
 
   // That fit is too large to be a stated size, so nothing else is wrong with the decoy.
@@ -87,7 +87,7 @@ test "a decoy that would fit at twice the tolerance is refused" {
 
 test "a small tolerance doesn't let a decoy come too close to see" {
   comet = shape("Comet", [(0, 0), (30, 20), (30, -15), (200, 0)])
-  decoy = decoy_of(comet, 3, Point(40, 0))
+  decoy = decoy_moved_by(comet, 3, Point(40, 0))
 
   // A larger comet comes within 5 of each of the decoy's stars, which is a bright dot's radius.
   larger = Pose { ..unmoved, turn: Point(120, 0), shift: Point(-30_380, 24_950), divisor: 100 }
@@ -105,7 +105,8 @@ test "a decoy has to miss by the stated distance with the pattern turned around 
 
   // Turned around on the same two anchors, the belt has its middle star at 130.
   off = each(27, 30, 31)
-  expect passes(Hidden { ..hidden, decoys: [decoy_of(belt, 1, Point(60, off))] }) == (off > 30)
+  expect passes(Hidden { ..hidden, decoys: [decoy_moved_by(belt, 1, Point(60, off))] })
+    == (off > 30)
 }
 
 const flipped = Pose { ..aside, is_mirrored: true }
@@ -114,7 +115,7 @@ test "a figure may be mirrored only if the sheet says so, and it's not from an a
   stars = kite().stars.map(own => flipped.place(own))
   hidden = each(
     Hidden { pattern: kite(), answer: Figure { stars, pose: flipped } },
-    kite_with(decoy_of(kite(), 2, Point(0, -40), flipped)),
+    kite_with(decoy_moved_by(kite(), 2, Point(0, -40), flipped)),
   )
   expect passes(hidden, rules: mirror_rules) and not passes(hidden)
 
@@ -134,7 +135,7 @@ test "a decoy that's a larger mirror image is refused if a mirror image counts" 
   // With its peak moved out, the decoy is the roof flipped over, at a size of 250.
   roof = shape("Roof", [(0, 0), (200, 0), (128, 96)])
   hidden = Hidden { pattern: roof, answer: Figure { stars: roof.stars, pose: unmoved } }
-  with_decoy = Hidden { ..hidden, decoys: [decoy_of(roof, 2, Point(72, 54))] }
+  with_decoy = Hidden { ..hidden, decoys: [decoy_moved_by(roof, 2, Point(72, 54))] }
 
   // That's too large to be a stated size, so it isn't a second copy.
   may_mirror = each(false, true)

@@ -40,8 +40,8 @@ fn size_slack(pattern: Pattern, first: Point, second: Point, rules: Rules) -> In
 }
 
 fn nearly_fits(pose: Pose, stars: [Point], pattern: Pattern, slack: Int, rules: Rules) -> Bool {
-  span = pose.place(pattern.stars[pattern.tail]).minus(pose.place(pattern.stars[pattern.head]))
-  if not span.has_length_in(max(rules.min_size - slack, 0), rules.max_size + slack) { return false }
+  axis = pose.place(pattern.stars[pattern.tail]).minus(pose.place(pattern.stars[pattern.head]))
+  if not axis.has_length_in(max(rules.min_size - slack, 0), rules.max_size + slack) { return false }
 
   reach = pinning_reach(rules.tolerance)
   var spare = copy stars, empty = List<Point>()

@@ -4,9 +4,9 @@ import ./puzzle { has_room }
 import ./rules { usual_rules }
 import ./samples { mirror_rules, points, shape, unmoved }
 
-fn decoy_of(pattern: Pattern, stray: Size, moved_to: Point) -> Decoy {
+fn decoy_moved_to(pattern: Pattern, stray: Size, place: Point) -> Decoy {
   var stars = pattern.stars
-  stars[stray] = moved_to
+  stars[stray] = place
   Decoy { figure: Figure { stars, pose: unmoved }, stray }
 }
 
@@ -14,7 +14,7 @@ test "a triangle's miss is measured from each of its sides" {
   // Pinned to the stray star and the other anchor, the roof's peak is only 20 off.
   roof = shape("Roof", [(0, 0), (80, 60), (200, 0)])
   miss = each(19, 20)
-  expect has_closer_fit(decoy_of(roof, 2, Point(240, 0)), roof, Rules { ..usual_rules, miss })
+  expect has_closer_fit(decoy_moved_to(roof, 2, Point(240, 0)), roof, Rules { ..usual_rules, miss })
     == (miss == 20)
 }
 
@@ -24,21 +24,21 @@ test "the star that's left out may be either anchor" {
     each(([(0, -40), (0, 0), (0, 40), (20, 160)], 3), ([(20, 160), (0, -40), (0, 0), (0, 40)], 0))
   ladle = shape("Ladle", stars)
   off = each(30, 31)
-  decoy = decoy_of(ladle, handle, Point(-20 - off, -160))
+  decoy = decoy_moved_to(ladle, handle, Point(-20 - off, -160))
   expect has_closer_fit(decoy, ladle, Rules { ..usual_rules, tolerance: 1 }) == (off == 30)
 }
 
 test "a closer fit that's far outside the stated sizes doesn't count" {
   roof = shape("Roof", [(0, 0), (80, 60), (200, 0)])
   rules = Rules { ..usual_rules, min_size: 190, max_size: 210 }
-  expect not has_closer_fit(decoy_of(roof, 2, Point(240, 0)), roof, rules)
+  expect not has_closer_fit(decoy_moved_to(roof, 2, Point(240, 0)), roof, rules)
 }
 
 test "if a mirror image counts, a decoy has to miss either way over" (is_mirrored: Bool) {
   // Flipped over on the same anchors, the sword has its guard 60 below the blade.
   sword = shape("Sword", [(0, 0), (200, 0), (140, 0), (70, 60)])
   off = each(30, 31)
-  var decoy = decoy_of(sword, 3, Point(70, -60 - off).mirrored_if(is_mirrored))
+  var decoy = decoy_moved_to(sword, 3, Point(70, -60 - off).mirrored_if(is_mirrored))
   decoy.figure.pose.is_mirrored = is_mirrored
   expect has_closer_fit(decoy, sword, mirror_rules) == (off == 30)
   if not is_mirrored { expect not has_closer_fit(decoy, sword, usual_rules) }

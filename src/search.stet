@@ -187,8 +187,8 @@ fn expected_spot(
   claim with_own_anchors(pattern, own, is_mirrored).is_pinned_near(head, tail, result)
 
   offset = own.minus(pattern.stars[pattern.head]).mirrored_if(is_mirrored).times(tail.minus(head))
-  span = pattern.span().mirrored_if(is_mirrored)
-  head.plus(offset.times(span.mirrored()).divided(pattern.squared_size()))
+  axis = pattern.axis().mirrored_if(is_mirrored)
+  head.plus(offset.times(axis.mirrored()).divided(pattern.squared_size()))
 }
 
 fn Search.stars_near(self, spot: Point, distance: Size) -> List<Point> {
