@@ -20,18 +20,18 @@ None.
 A pattern's anchors are its two farthest stars.
 
 ### Copies and decoys
-- Stars count as a copy if the pattern can be laid over them in *any* way, at a stated size, with each of its stars within the tolerance of its own star in the sky. The anchors may be off by as much as the rest.
+- In a copy, each of the pattern's stars has a star of its own, and the anchors may be off by as much as the rest.
 - A pattern that fits its own stars in several ways appears once. That goes for a square, and with `--mirror` for a pattern that's its own mirror image.
 - Without `--mirror`, the sheet says that a pattern is never mirrored, and a mirror image that turns up by chance stays. About one usual sky in thirteen has one.
 - Shapes that are nearly copies are treated as accidents too. With the anchors pinned, that's any whose other stars are within three tolerances and one unit. So a supplied pattern that's part of another, or very nearly, may be refused.
 - An accident loses its newest field star, which is replaced elsewhere. An answer or a decoy is never planted where it would make one.
-- A decoy's stray star is off by between one and about one and a half times `--miss`. Its empty place may be outside the sky, but is always on the page and clear of the cards.
+- A decoy's stray star is off by at most about one and a half times `--miss`. Its empty place may be outside the sky, but is always on the page and clear of the cards.
 - A decoy is passed over if nudging or resizing the pattern, or laying it on another way, would hide its miss. So a star that's far from all the others may never be the stray.
-- Answers try to keep away from each other, so they're a little likelier than decoys to be near the edge or in an open patch.
+- Answers are a little likelier than decoys to be near the edge or in an open patch.
 
 ### Cards and marks
-- Both pictures have a card for each pattern: the file's, in its order, and then the invented ones. A long name is drawn smaller, to fit its card.
-- The cards share one panel, in rows and columns, and from seven cards on they're shrunk. Their shape changes with their number, so more cards can give a pattern more room. Orion is refused among nine or ten cards, and fits among eight or eleven.
+- A long name is drawn smaller, to fit its card.
+- The cards share one panel, in rows and columns, clear of each other, the chart and the notes. From seven cards on they're shrunk. Their shape changes with their number, so more cards can give a pattern more room. Orion is refused among nine or ten cards, and fits among eight or eleven.
 - An order is refused if two stars would blur on a card. They do if they're 9 or less apart before the card is shrunk, or 10 or less if both are bright, or if their dots would overlap as they come out on the page.
 - About one field star in ten is bright. Brightness is only a hint, and plays no part in matching.
 - If an atlas pattern is hidden, every dot on the sheet has a radius of 2, 3 or 4, in place of 2.6, 3.1 or 3.6. On every card, even an `x,y` or invented pattern's, the marks then come out within 2% of their size in the sky. On any other sheet, they shrink with their card.
