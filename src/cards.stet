@@ -2,6 +2,7 @@
 import markup
 import ./blur { would_blur }
 import ./ink { Dots, Pen, Spot, Theme, Zoom, label, whole }
+import ./magnitude { Brightness }
 import ./pattern { Pattern }
 import ./point { Point }
 
@@ -22,6 +23,11 @@ const card_foot = 24
 // What a card is drawn on, in its own units, and the zoom for its stars' marks. A small card's
 // canvas is larger than its area, and the picture shrinks it as a whole.
 data Canvas { width: Int, height: Int, zoom: Zoom }
+
+// A card's stars, with all that decides the size of their marks.
+data Marks { stars: List<(Spot, Brightness)>, dots: Dots, zoom: Zoom }
+
+type CardStars = Marks where not would_blur(it.stars, it.dots, it.zoom)
 
 pub fn draw(patterns: [Pattern], dots: Dots, theme: Theme) -> List<Html> {
   List.filled_by(
@@ -76,7 +82,8 @@ fn draw_card(pattern: Pattern, index: Size, area: Area, dots: Dots, theme: Theme
   canvas = Canvas(area, dots)
   spots = fit(pattern.stars, canvas.room_for_stars())
   stars = List.filled_by(spots.size, i => (spots[i], pattern.mark(i) else :middling))
-  if would_blur(stars, dots, canvas.zoom) { fail Blurred { pattern: pattern.name } }
+  marks = Marks { stars, dots, zoom: canvas.zoom }
+  shown = CardStars.of(marks) else fail Blurred { pattern: pattern.name }
 
   pen = Pen { color: theme.accent(index), width: "2" }
   """
@@ -86,8 +93,12 @@ fn draw_card(pattern: Pattern, index: Size, area: Area, dots: Dots, theme: Theme
     {ink.badge(Spot(27, 27), index, theme)}
     {draw_heading(pattern, canvas.width, theme)}
     {ink.group("lines", pen, ink.stick_figure(spots, pattern.lines))}
-    {stars.map(((spot, mark)) => ink.star(spot, mark, dots, theme, canvas.zoom))}</svg>\n
+    {draw_stars(shown, theme)}</svg>\n
     """
+}
+
+fn draw_stars(shown: CardStars, theme: Theme) -> List<Html> {
+  shown.stars.map(((spot, mark)) => ink.star(spot, mark, shown.dots, theme, shown.zoom))
 }
 
 // A span fits above the stars too, so that they're as large as on any other card.

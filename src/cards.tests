@@ -1,4 +1,3 @@
-import ./magnitude { Brightness }
 import ./samples { from_atlas, kite, points, shape }
 
 test "a card's bright stars are its anchors" {
